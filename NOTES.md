@@ -1,0 +1,19 @@
+# Notes
+
+## Open questions about the spec
+- **Does a point that's in front of the camera, but out of view, get a screen position?** The spec
+  says that what lies outside the six planes is rejected, so it doesn't.
+- **Which depth is returned?** The spec doesn't say. It's the distance in front of the eye, along
+  the camera's direction and in world units, and not a depth buffer's value from 0 to 1.
+- **May framing change more than the camera's position?** It has to, or some sets of points could
+  never be shown. It also pushes the far plane back, and sets a parallel camera's height.
+
+## Rules that must always hold
+1. Nothing behind the camera is ever given a screen position.
+2. A box that is even partly visible is never classified as outside.
+3. A polygon wholly in view comes back unchanged.
+4. Polygons that share an edge get identical cut points on it, so a mesh shows no cracks.
+5. What comes back from clipping is the visible part of the polygon, with the data that belongs at
+   each vertex.
+6. The ray through a point's screen position passes through that point.
+7. After I frame some points, I can see all of them.

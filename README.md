@@ -1,0 +1,3 @@
+# frustum
+
+Perspective and parallel cameras for Stet. SPEC.md says what the package is for.
