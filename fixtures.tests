@@ -1,0 +1,52 @@
+// Cameras and points that the tests share.
+import random { Rng }
+import vectors { vec3 }
+import ./frustum { Camera, Lens, Setup, Vector, Viewport }
+
+// It looks down -z from the origin, and at a depth of d it sees from -d to d in both x and y.
+pub fn square_setup() -> Setup {
+  Setup {
+    eye: vec3(0.0, 0.0, 0.0),
+    direction: vec3(0.0, 0.0, -1.0),
+    lens: :perspective(90.0.to_radians()),
+    near: 1.0,
+    far: 100.0,
+    viewport: Viewport { width: 200.0, height: 200.0 },
+  }
+}
+
+// It sees from -10 to 10 in both x and y, right from the eye.
+pub fn parallel_setup() -> Setup { Setup { ..square_setup(), lens: :parallel(20.0), near: 0.0 } }
+
+pub fn between(edit rng: Rng, low: F64, high: F64) -> F64 { low + (high - low) * rng.float() }
+
+pub fn random_vector(edit rng: Rng, reach: F64) -> Vector {
+  vec3(rng.float() - 0.5, rng.float() - 0.5, rng.float() - 0.5) * (2.0 * reach)
+}
+
+// It looks toward the origin from up to about 10 units away.
+pub fn random_camera(edit rng: Rng) -> Camera {
+  eye = random_vector(edit rng, 6.0)
+  lens = if rng.chance(0.5) {
+    Lens.perspective(between(edit rng, 0.2, 2.8))
+  } else {
+    Lens.parallel(between(edit rng, 1.0, 12.0))
+  }
+
+  Camera(Setup {
+    eye,
+    direction: random_vector(edit rng, 1.0) - eye,
+    up: random_vector(edit rng, 1.0),
+    lens,
+    near: between(edit rng, 0.01, 3.0),
+    far: between(edit rng, 4.0, 20.0),
+    viewport: Viewport {
+      x: between(edit rng, -100.0, 100.0),
+      y: between(edit rng, -100.0, 100.0),
+      width: between(edit rng, 300.0, 1000.0),
+      height: between(edit rng, 300.0, 1000.0),
+    },
+  })
+}
+
+pub fn is_close(a: Vector, b: Vector) -> Bool { (a - b).length() <= 1e-9 }
