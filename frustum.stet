@@ -7,6 +7,8 @@ pub module
 
 must only panic explicitly
 
+part volume, points
+
 import math { pi }
 import vectors { Vec3, vec3 }
 
@@ -68,6 +70,7 @@ pub type Camera {
   pub readonly forward: Vector,
   half_width: Spread,
   half_height: Spread,
+  sides: SidePlanes,
 }
   claim 0.0 <= @setup.near < @setup.far
   claim if @setup.lens is :perspective(_) { @setup.near > 0.0 }
@@ -82,7 +85,15 @@ pub fn Camera.new(setup: Setup) -> Camera fails SetupError {
   up = upright(setup.up, forward) else fail :bad_up
   half_height = setup.lens.half_height() else fail :bad_lens
   half_width = setup.viewport.half_width(half_height) else fail :bad_viewport
-  Camera { setup, right: forward.cross(up), up, forward, half_width, half_height }
+  right = forward.cross(up)
+  sides = SidePlanes {
+    left: side_plane(right, forward, half_width),
+    right: side_plane(-right, forward, half_width),
+    top: side_plane(-up, forward, half_height),
+    bottom: side_plane(up, forward, half_height),
+  }
+
+  Camera { setup, right, up, forward, half_width, half_height, sides }
 }
 
 // This is false for a NaN too.
