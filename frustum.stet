@@ -7,7 +7,7 @@ pub module
 
 must only panic explicitly
 
-part volume, points
+part volume, points, rays
 
 import math { pi }
 import vectors { Vec3, vec3 }
