@@ -7,7 +7,7 @@ pub module
 
 must only panic explicitly
 
-part volume, points, rays
+part volume, points, rays, boxes, box_proofs
 
 import math { pi }
 import vectors { Vec3, vec3 }
@@ -72,7 +72,7 @@ pub type Camera {
   half_height: Spread,
   sides: SidePlanes,
 }
-  claim 0.0 <= @setup.near < @setup.far
+  claim 0.0 <= @setup.near < @setup.far <= max_magnitude
   claim if @setup.lens is :perspective(_) { @setup.near > 0.0 }
 
 pub fn Camera.new(setup: Setup) -> Camera fails SetupError {

@@ -1,0 +1,74 @@
+import random
+import ./fixtures { parallel_setup, random_camera, random_vector, square_setup }
+
+fn Camera.classify_cube(self, center: Vector, half: F64) -> Visibility {
+  @classify(center - vec3(half, half, half), center + vec3(half, half, half))
+}
+
+test "a box is inside, partial or outside as it moves through each plane" {
+  camera = Camera(each(square_setup(), parallel_setup()))
+  (on_plane, outward) = each(
+    (vec3(0.0, 0.0, -camera.setup.near), vec3(0.0, 0.0, 1.0)),
+    (vec3(0.0, 0.0, -100.0), vec3(0.0, 0.0, -1.0)),
+    (vec3(-10.0, 0.0, -10.0), vec3(-1.0, 0.0, 0.0)),
+    (vec3(10.0, 0.0, -10.0), vec3(1.0, 0.0, 0.0)),
+    (vec3(0.0, -10.0, -10.0), vec3(0.0, -1.0, 0.0)),
+    (vec3(0.0, 10.0, -10.0), vec3(0.0, 1.0, 0.0)),
+  )
+
+  expect camera.classify_cube(on_plane - outward * 1e-9, 1e-10) == :inside
+  expect camera.classify_cube(on_plane, 1e-10) == :partial
+  expect camera.classify_cube(on_plane + outward * 1e-9, 1e-10) == :outside
+}
+
+test "a box is partial when it's visible and none of its corners are" {
+  camera = Camera(each(square_setup(), parallel_setup()))
+  expect camera.classify_cube(vec3(0.0, 0.0, 0.0), 1000.0) == :partial
+  expect camera.classify(vec3(-500.0, -0.1, -5.0), vec3(500.0, 0.1, -5.1)) == :partial
+}
+
+test "a box that exactly fills the view is inside, and one that only touches it is partial" {
+  camera = Camera(parallel_setup())
+  expect camera.classify(vec3(-10.0, -10.0, -100.0), vec3(10.0, 10.0, 0.0)) == :inside
+  expect camera.classify(vec3(10.0, 10.0, 0.0), vec3(11.0, 11.0, 1.0)) == :partial
+}
+
+// This camera's axes are rounded, but its planes pass exactly through points with whole
+// coordinates.
+test "rounding doesn't hide a box that touches a plane in exact geometry" {
+  camera = Camera(Setup { ..square_setup(), direction: vec3(3.0, 0.0, 4.0), near: 5.0 })
+  n = F64(each(1..=20))
+  on_plane = each(
+    vec3(-n, 0.0, 7.0 * n),
+    vec3(7.0 * n, 0.0, n),
+    vec3(3.0 * n, 5.0 * n, 4.0 * n),
+    vec3(3.0 + n / 4.0 / 2.0, 0.0, 4.0 - 3.0 * n / 32.0),
+    vec3(60.0 + 4.0 * n, 0.0, 80.0 - 3.0 * n),
+  )
+
+  expect camera.classify(on_plane, on_plane) != :outside
+}
+
+test "a box that's endless or isn't a number is partial" {
+  camera = Camera(each(square_setup(), parallel_setup()))
+  expect camera.classify_cube(vec3(0.0, 0.0, 0.0), each(F64.infinity(), F64.max_value()))
+    == :partial
+  expect camera.classify(vec3(0.0, 0.0, -5.0), vec3(0.0, F64.nan(), -6.0)) == :partial
+}
+
+test "a box's class agrees with the points in it" (seed: Int) {
+  var rng = random.new(seed)
+  camera = random_camera(edit rng)
+  for _ in 0..10 {
+    corner = random_vector(edit rng, 8.0)
+    size = random_vector(edit rng, 3.0)
+    class = camera.classify(corner, corner + size)
+    expect camera.classify(corner + size, corner) == class
+
+    // These are the corners, the middles of the edges and faces, and the center.
+    samples =
+      List.filled_by(27, i => corner + size * vec3(F64(i % 3), F64(i / 3 % 3), F64(i / 9)) / 2.0)
+    expect (class == :inside) == samples.all(point => camera.sees(point))
+    expect class != :outside or not samples.any(point => camera.sees(point))
+  }
+}
