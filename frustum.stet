@@ -7,7 +7,7 @@ pub module
 
 must only panic explicitly
 
-part volume, points, rays, boxes, box_proofs
+part volume, points, rays, boxes, box_proofs, cuts
 
 import math { pi }
 import vectors { Vec3, vec3 }
@@ -58,6 +58,14 @@ SetupError is Shown {
 
 // How far the view reaches to either side of its center line, which depends on the depth.
 data Spread { at_eye: F64, per_depth: F64 }
+  where 0.0 <= at_eye <= max_magnitude and 0.0 <= per_depth <= max_magnitude
+
+// Returns none for a view that has no width, or is too wide.
+fn Spread.checked(at_eye: F64, per_depth: F64) -> Spread? {
+  if not (0.0 <= at_eye <= max_magnitude and 0.0 <= per_depth <= max_magnitude) { return none }
+  if at_eye == 0.0 and per_depth == 0.0 { return none }
+  Spread { at_eye, per_depth }
+}
 
 fn Spread.at(self, depth: F64) -> F64 { @at_eye + @per_depth * depth }
 
@@ -122,13 +130,11 @@ fn upright(up: Vector, forward: Vector) -> Vector? {
 }
 
 fn Lens.half_height(self) -> Spread? {
-  spread = match self {
-    :perspective(angle) if 0.0 < angle < pi => Spread { at_eye: 0.0, per_depth: tan_of_half(angle) }
-    :parallel(height) if height <= max_magnitude => Spread { at_eye: height / 2.0, per_depth: 0.0 }
-    else => return none
+  match self {
+    :perspective(angle) if 0.0 < angle < pi => Spread.checked(0.0, tan_of_half(angle))
+    :parallel(height) if height <= max_magnitude => Spread.checked(height / 2.0, 0.0)
+    else => none
   }
-
-  if spread.at(1.0) > 0.0 { spread } else { none }
 }
 
 // `tan` gives just under 1 for half a right angle, which would hide the very edge of a 90 degree
@@ -140,11 +146,5 @@ fn tan_of_half(angle: F64) -> F64 {
 fn Viewport.half_width(self, half_height: Spread) -> Spread? {
   if not [@x, @y, @width, @height].all(n => n.abs() <= max_magnitude) { return none }
   if @width <= 0.0 or @height <= 0.0 { return none }
-
-  spread = Spread {
-    at_eye: half_height.at_eye * @width / @height,
-    per_depth: half_height.per_depth * @width / @height,
-  }
-
-  if 0.0 < spread.at(1.0) <= max_magnitude { spread } else { none }
+  Spread.checked(half_height.at_eye * @width / @height, half_height.per_depth * @width / @height)
 }
