@@ -7,6 +7,8 @@ type Side = near | far | left | right | top | bottom
 
 // It's negative outside that side's plane, and 0 on it.
 fn Camera.clearance(self, side: Side, place: Place) -> F64 {
+  claim if @passes(Int(side), place) { (result >= 0.0) == @passes(Int(side) + 1, place) }
+
   match side {
     :near => place.depth - @setup.near
     :far => @setup.far - place.depth
@@ -15,6 +17,16 @@ fn Camera.clearance(self, side: Side, place: Place) -> F64 {
     :top => place.top
     :bottom => place.bottom
   }
+}
+
+// Whether a place is inside the first `count` sides.
+spec fn Camera.passes(self, count: Int, place: Place) -> Bool {
+  (count < 1 or place.depth >= @setup.near)
+    and (count < 2 or place.depth <= @setup.far)
+    and (count < 3 or place.left >= 0.0)
+    and (count < 4 or place.right >= 0.0)
+    and (count < 5 or place.top >= 0.0)
+    and (count < 6 or place.bottom >= 0.0)
 }
 
 // An edge that only ends on the plane needs no cut, which would repeat that end.
@@ -31,6 +43,11 @@ data Cut { place: Place, is_from_b: Bool, fraction: F64 }
 // depend on which end is a. It's measured from the end that's nearer the plane, which also keeps
 // its precision when the other end is very far away.
 fn Camera.cut(self, side: Side, a: Place, b: Place) -> Cut {
+  // The cut is inside this plane, and still inside those that came before.
+  claim if @crosses(side, a, b) and @passes(Int(side), a) and @passes(Int(side), b) {
+    @passes(Int(side) + 1, result.place)
+  }
+
   (from_a, from_b) = (@clearance(side, a), @clearance(side, b))
   is_from_b = from_b.abs() < from_a.abs() or (from_b.abs() == from_a.abs() and from_b > 0.0)
   (start, end) = if is_from_b { (b, a) } else { (a, b) }

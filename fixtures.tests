@@ -1,7 +1,7 @@
 // Cameras and points that the tests share.
 import random { Rng }
 import vectors { vec3 }
-import ./frustum { Camera, Lens, Setup, Vector, Viewport }
+import ./frustum { Camera, Lens, ScreenVertex, Setup, Vector, Vertex, Viewport }
 
 // It looks down -z from the origin, and at a depth of d it sees from -d to d in both x and y.
 pub fn square_setup() -> Setup {
@@ -50,3 +50,10 @@ pub fn random_camera(edit rng: Rng) -> Camera {
 }
 
 pub fn is_close(a: Vector, b: Vector) -> Bool { (a - b).length() <= 1e-9 }
+
+pub fn mix_vectors(a: Vector, b: Vector, t: F64) -> Vector { a + (b - a) * t }
+
+// Clips a polygon whose attributes are its own positions, so that blending can be checked.
+pub fn clip_positions(camera: Camera, positions: [Vector]) -> List<ScreenVertex<Vector>> {
+  camera.clip(positions.map(position => Vertex { position, attributes: position }), mix_vectors)
+}

@@ -1,0 +1,135 @@
+// Clipping polygons to the view, one plane after another (Sutherland and Hodgman's method).
+part of frustum
+
+pub data Vertex<T: Owned> { position: Vector, attributes: T }
+
+pub data ScreenVertex<T: Owned> { position: Vector, attributes: T, screen: ScreenPoint }
+
+// `bad_vertex` holds the vertex's index.
+pub type PolygonError = too_few_vertices | bad_vertex(Int)
+
+PolygonError is Shown {
+  fn text(self) -> Text {
+    match self {
+      :too_few_vertices => "a polygon needs at least three vertices"
+      :bad_vertex(index) => "the coordinates of vertex {index} must be within 1e100 of 0"
+    }
+  }
+}
+
+// Returns the visible part of a polygon, with its vertices going around the same way. That has at
+// least three vertices, or else none.
+//
+// `blend(a, b, t)` returns the attributes at the fraction `t` of the way from a to b, measured in
+// the world. Polygons that share an edge make the same calls for it.
+pub fn Camera.clip<T: Owned + Copy>(
+  self,
+  polygon: [Vertex<T>],
+  blend: fn(T, T, F64) -> T,
+) -> List<ScreenVertex<T>> fails PolygonError {
+  claim fails == (polygon.size < 3 or polygon.any(vertex => not is_in_range(vertex.position)))
+  claim if succeeds { result.size == 0 or result.size >= 3 }
+
+  // A polygon wholly in view comes back unchanged.
+  claim if succeeds and polygon.all(vertex => @sees(vertex.position)) {
+    result.size == polygon.size and every i, vertex in polygon {
+      identical(result[i].position, vertex.position)
+        and identical(result[i].attributes, vertex.attributes)
+        and identical(some(result[i].screen), @project(vertex.position))
+    }
+  }
+
+  // Nothing behind the camera is given a screen position.
+  claim if succeeds {
+    every vertex in result { 0.0 <= @setup.near <= vertex.screen.depth <= @setup.far }
+  }
+
+  claim if succeeds and polygon.all(vertex => @forward.dot(vertex.position - @setup.eye) < 0.0) {
+    result.is_empty()
+  }
+
+  if polygon.size < 3 { fail :too_few_vertices }
+  if polygon.find_where(vertex => not is_in_range(vertex.position)) is some(index) {
+    fail :bad_vertex(index)
+  }
+
+  // Most of a scene's polygons are wholly in or wholly out, and need no working lists.
+  if polygon.all(vertex => @sees(vertex.position)) {
+    return polygon.map(vertex => @finish(@corner(vertex)))
+  }
+
+  if @is_outside_one_plane(polygon) { return [] }
+
+  var corners = polygon.map(vertex => @corner(vertex))
+  for done, side in Side.all {
+    invariant corners.size >= 3 and every corner in corners { @passes(done, corner.place) }
+
+    if corners.all(corner => @clearance(side, corner.place) >= 0.0) { continue }
+    corners = @trim(side, corners, blend)
+
+    // The polygon missed the view or only touched it.
+    if corners.size < 3 { return [] }
+  }
+
+  corners.map(corner => @finish(corner))
+}
+
+fn Camera.is_outside_one_plane<T: Owned>(self, polygon: [Vertex<T>]) -> Bool {
+  claim if polygon.all(vertex => @place(vertex.position).depth < 0.0) { result }
+
+  Side.all.any(side => polygon.all(vertex => @clearance(side, @place(vertex.position)) < 0.0))
+}
+
+// A vertex while its polygon is being trimmed. Only the user's own vertices have a position.
+data Corner<T: Owned> { place: Place, position: Vector?, attributes: T }
+
+fn Camera.corner<T: Owned + Copy>(self, vertex: Vertex<T>) -> Corner<T> {
+  Corner {
+    place: @place(vertex.position),
+    position: vertex.position,
+    attributes: vertex.attributes,
+  }
+}
+
+// Removes what's outside one plane. What becomes of an edge depends only on its two ends.
+fn Camera.trim<T: Owned + Copy>(
+  self,
+  side: Side,
+  corners: [Corner<T>],
+  blend: fn(T, T, F64) -> T,
+) -> List<Corner<T>> {
+  proved require every corner in corners { @passes(Int(side), corner.place) }
+
+  claim every corner in result { @passes(Int(side) + 1, corner.place) }
+
+  var kept = List<Corner<T>>()
+  kept.reserve(corners.size + 1)
+  for i, corner in corners {
+    invariant every earlier in kept { @passes(Int(side) + 1, earlier.place) }
+
+    next = corners[if i + 1 == corners.size { 0 } else { i + 1 }]
+    if @clearance(side, corner.place) >= 0.0 { kept.push(corner) }
+    if @crosses(side, corner.place, next.place) {
+      cut = @cut(side, corner.place, next.place)
+      attributes = if cut.is_from_b {
+        blend(next.attributes, corner.attributes, cut.fraction)
+      } else {
+        blend(corner.attributes, next.attributes, cut.fraction)
+      }
+
+      kept.push(Corner { place: cut.place, position: none, attributes })
+    }
+  }
+
+  kept
+}
+
+// A cut's position comes from its screen point. Blending the ends of a very long edge could put it
+// behind the camera.
+fn Camera.finish<T: Owned + Copy>(self, take corner: Corner<T>) -> ScreenVertex<T> {
+  proved require @contains(corner.place)
+
+  screen = @to_screen(corner.place)
+  position = corner.position else @to_world(screen)
+  ScreenVertex { position, attributes: take corner.attributes, screen }
+}

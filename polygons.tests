@@ -1,0 +1,105 @@
+import ./fixtures { clip_positions, parallel_setup, square_setup }
+
+fn never_blends(_a: Text, _b: Text, _t: F64) -> Text { panic("nothing should be blended") }
+
+fn describe_blend(a: Text, b: Text, t: F64) -> Text { "{t} from {a} to {b}" }
+
+fn lettered(positions: [Vector]) -> List<Vertex<Text>> {
+  List.filled_by(positions.size, i => Vertex {
+    position: positions[i],
+    attributes: "abcdefgh"[i..=i],
+  })
+}
+
+fn pixels<T: Owned>(polygon: [ScreenVertex<T>]) -> List<(F64, F64)> {
+  polygon.map(vertex => (vertex.screen.x, vertex.screen.y))
+}
+
+test "a polygon in view comes back unchanged, even on the planes and with a repeated vertex" {
+  polygon = lettered([
+    vec3(-1.0, -1.0, -1.0),
+    vec3(1.0, -1.0, -1.0),
+    vec3(1.0, -1.0, -1.0),
+    vec3(100.0, 100.0, -100.0),
+    vec3(-100.0, 100.0, -100.0),
+  ])
+
+  clipped = Camera(square_setup()).clip(polygon, never_blends)
+  expect clipped.map(v => Vertex { position: v.position, attributes: v.attributes }) == polygon
+  expect pixels(clipped) == [(0.0, 200.0), (200.0, 200.0), (200.0, 200.0), (200.0, 0.0), (0.0, 0.0)]
+}
+
+test "a polygon behind the camera is rejected" {
+  polygon = lettered([vec3(-1.0, 0.0, 5.0), vec3(1.0, 0.0, 5.0), vec3(0.0, 1.0, 5.0)])
+  expect Camera(each(square_setup(), parallel_setup())).clip(polygon, never_blends).is_empty()
+}
+
+test "a polygon that passes outside a corner of the view is rejected" {
+  positions = [vec3(5.0, 20.0, -5.0), vec3(20.0, 5.0, -5.0), vec3(20.0, 20.0, -5.0)]
+  expect clip_positions(Camera(parallel_setup()), positions).is_empty()
+}
+
+test "a polygon that only touches the view is rejected" {
+  third = each(vec3(10.0, 5.0, -5.0), vec3(20.0, 5.0, -5.0))
+  polygon = lettered([vec3(10.0, 0.0, -5.0), vec3(20.0, 0.0, -5.0), third])
+  expect Camera(parallel_setup()).clip(polygon, never_blends).is_empty()
+}
+
+test "a triangle that reaches behind the camera is trimmed, and its attributes are blended" {
+  polygon = lettered([vec3(-1.0, -0.5, -2.0), vec3(1.0, -0.5, -2.0), vec3(0.0, -0.5, 2.0)])
+  clipped = Camera(square_setup()).clip(polygon, describe_blend)
+  expect clipped.map(v => v.attributes) == ["a", "b", "0.25 from b to c", "0.25 from a to c"]
+  expect clipped.map(v => v.position)[2..] == [vec3(0.75, -0.5, -1.0), vec3(-0.75, -0.5, -1.0)]
+  expect clipped.map(v => v.screen.depth) == [2.0, 2.0, 1.0, 1.0]
+  expect pixels(clipped) == [(50.0, 125.0), (150.0, 125.0), (175.0, 150.0), (25.0, 150.0)]
+}
+
+test "a vertex on a plane isn't repeated" {
+  polygon = lettered([vec3(0.0, 0.0, -5.0), vec3(20.0, 0.0, -5.0), vec3(10.0, 5.0, -5.0)])
+  clipped = Camera(parallel_setup()).clip(polygon, describe_blend)
+  expect clipped.map(v => v.attributes) == ["a", "0.5 from a to b", "c"]
+}
+
+test "a wall of any size fills the screen" {
+  n = each(11.0, 1e6, 1e30, max_magnitude)
+  wall = [vec3(-n, -n, -5.0), vec3(n, -n, -5.0), vec3(n, n, -5.0), vec3(-n, n, -5.0)]
+  clipped = clip_positions(Camera(each(square_setup(), parallel_setup())), wall)
+  expect pixels(clipped).sorted() == [(0.0, 0.0), (0.0, 200.0), (200.0, 0.0), (200.0, 200.0)]
+}
+
+fn floor_of_size(n: F64) -> List<Vector> {
+  [vec3(-n, -2.0, n), vec3(n, -2.0, n), vec3(n, -2.0, -n), vec3(-n, -2.0, -n)]
+}
+
+test "a large floor runs from the bottom of the screen to the far plane" {
+  clipped = clip_positions(Camera(square_setup()), floor_of_size(each(1e3, 1e6)))
+  expect pixels(clipped).map(((x, y)) => (x.round_to(6), y.round_to(6))).sorted()
+    == [(0.0, 102.0), (0.0, 200.0), (200.0, 102.0), (200.0, 200.0)]
+}
+
+// Beside a coordinate of 1e30, an F64 can't hold the floor's height at all.
+test "a floor of any size is cut in front of the camera, and within rounding of its size" {
+  n = each(1e3, 1e9, 1e12, 1e30, max_magnitude)
+  camera =
+    Camera(Setup { ..square_setup(), direction: each(vec3(0.0, 0.0, -1.0), vec3(0.3, -0.2, -1.0)) })
+  clipped = clip_positions(camera, floor_of_size(n))
+  expect not clipped.is_empty() or n > 1e12
+  for vertex in clipped {
+    expect camera.forward.dot(vertex.position) >= 1.0 - 1e-12
+    expect vertex.position.y.is_near(-2.0, 1e-14 * n)
+  }
+}
+
+test "a concave polygon's pieces are joined along the edge of the view" {
+  outline = [(5.0, -4.0), (20.0, 0.0), (5.0, 4.0), (15.0, 0.0)]
+  clipped = clip_positions(Camera(parallel_setup()), outline.map(((x, y)) => vec3(x, y, -5.0)))
+  expect clipped.map(v => v.screen.x) == [150.0, 200.0, 200.0, 150.0, 200.0, 200.0]
+}
+
+test "what isn't a polygon is refused" {
+  camera = Camera(square_setup())
+  good = vec3(0.0, 0.0, -5.0)
+  bad = vec3(0.0, each(F64.nan(), F64.infinity(), -1e101), -5.0)
+  expect clip_positions(camera, List.filled(each(0..3), good)) fails :too_few_vertices
+  expect clip_positions(camera, [good, bad, good]) fails :bad_vertex(1)
+}
