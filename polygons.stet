@@ -48,6 +48,16 @@ pub fn Camera.clip<T: Owned + Copy>(
     result.is_empty()
   }
 
+  // What's left of each edge depends only on its ends, and so is the same in a neighbor.
+  claim if succeeds and not result.is_empty() {
+    every i in 0..polygon.size {
+      if @visible_ends(polygon[i].position, polygon[following(i, polygon.size)].position)
+          is some((from, to)) {
+        has_screen_edge(result, from, to)
+      }
+    }
+  }
+
   if polygon.size < 3 { fail :too_few_vertices }
   if polygon.find_where(vertex => not is_in_range(vertex.position)) is some(index) {
     fail :bad_vertex(index)
@@ -55,23 +65,79 @@ pub fn Camera.clip<T: Owned + Copy>(
 
   // Most of a scene's polygons are wholly in or wholly out, and need no working lists.
   if polygon.all(vertex => @sees(vertex.position)) {
-    return polygon.map(vertex => @finish(@corner(vertex)))
+    whole = polygon.map(vertex => @finish(@corner(vertex)))
+    prove every i in 0..polygon.size {
+      identical(
+        @visible_ends(polygon[i].position, polygon[following(i, polygon.size)].position),
+        some((whole[i].screen, whole[following(i, whole.size)].screen)),
+      )
+    } by {
+      visible_edge_is_whole(self, 6, Edge {
+        from: @place(polygon[i].position),
+        to: @place(polygon[following(i, polygon.size)].position),
+      })
+    }
+
+    return whole
   }
 
   if @is_outside_one_plane(polygon) { return [] }
 
-  var corners = polygon.map(vertex => @corner(vertex))
+  corners = polygon.map(vertex => @corner(vertex))
+  spec start = corners
+  trimmed = @trim_to_view(corners, blend)
+  clipped = trimmed.map(corner => @finish(corner))
+  prove every i in 0..polygon.size {
+    if trimmed.size > 0
+        and @visible_ends(polygon[i].position, polygon[following(i, polygon.size)].position)
+          is some((from, to)) {
+      has_screen_edge(clipped, from, to)
+    }
+  } by {
+    prove identical(edge_at(start, i), Edge {
+      from: @place(polygon[i].position),
+      to: @place(polygon[following(i, polygon.size)].position),
+    })
+  }
+
+  clipped
+}
+
+// The index of the next vertex around a polygon.
+fn following(index: Int, size: Int) -> Int {
+  proved require 0 <= index < size
+
+  if index + 1 == size { 0 } else { index + 1 }
+}
+
+fn Camera.trim_to_view<T: Owned + Copy>(
+  self,
+  take corners: List<Corner<T>>,
+  blend: fn(T, T, F64) -> T,
+) -> List<Corner<T>> {
+  proved require corners.size >= 3
+
+  claim result.size == 0 or result.size >= 3
+  claim every corner in result { @contains(corner.place) }
+  claim result.size == 0 or @keeps_edges(6, old corners, result)
+
   for done, side in Side.all {
     invariant corners.size >= 3 and every corner in corners { @passes(done, corner.place) }
+    invariant @keeps_edges(done, old corners, corners)
 
-    if corners.all(corner => @clearance(side, corner.place) >= 0.0) { continue }
-    corners = @trim(side, corners, blend)
+    spec before = corners
+    if not corners.all(corner => @clearance(side, corner.place) >= 0.0) {
+      corners = @trim(side, corners, blend)
+    }
+
+    prove @trims_edges(side, before, corners)
+    proof one_more_side(self, done, old corners, before, corners)
 
     // The polygon missed the view or only touched it.
     if corners.size < 3 { return [] }
   }
 
-  corners.map(corner => @finish(corner))
+  corners
 }
 
 fn Camera.is_outside_one_plane<T: Owned>(self, polygon: [Vertex<T>]) -> Bool {
@@ -101,13 +167,27 @@ fn Camera.trim<T: Owned + Copy>(
   proved require every corner in corners { @passes(Int(side), corner.place) }
 
   claim every corner in result { @passes(Int(side) + 1, corner.place) }
+  claim @trims_edges(side, corners, result)
 
   var kept = List<Corner<T>>()
   kept.reserve(corners.size + 1)
   for i, corner in corners {
     invariant every earlier in kept { @passes(Int(side) + 1, earlier.place) }
+    invariant if i > 0 and @clearance(side, corners[0].place) >= 0.0 {
+      kept.size > 0 and identical(kept[0].place, corners[0].place)
+    }
 
-    next = corners[if i + 1 == corners.size { 0 } else { i + 1 }]
+    invariant every j in 0..i {
+      if @trimmed_edge(side, edge_at(corners, j)) is some(rest) {
+        if j == i - 1 and @clearance(side, edge_at(corners, j).to) >= 0.0 {
+          kept.size > 0 and identical(kept[kept.size - 1].place, rest.from)
+        } else {
+          has_inner_edge(kept, rest)
+        }
+      }
+    }
+
+    next = corners[following(i, corners.size)]
     if @clearance(side, corner.place) >= 0.0 { kept.push(corner) }
     if @crosses(side, corner.place, next.place) {
       cut = @cut(side, corner.place, next.place)
