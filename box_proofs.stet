@@ -33,7 +33,10 @@ proof fn sum_keeps_order(a: F64, b: F64, c: F64, d: F64) {
 
   claim not a + c > b + d
 
+  // Change the first term,
   prove not a + c > b + c
+
+  // and then the second.
   prove not b + c > b + d
 }
 
@@ -42,7 +45,10 @@ proof fn sum_is_held(xs: Range, ys: Range, x: F64, y: F64) {
 
   claim xs.plus(ys).holds(x + y)
 
+  // The low end.
   sum_keeps_order(xs.low, x, ys.low, y)
+
+  // The high end.
   sum_keeps_order(x, xs.high, y, ys.high)
 }
 
@@ -60,6 +66,8 @@ proof fn dot_is_held(axis: Vector, point: Vector, a: Vector, b: Vector, eye: Vec
   zs = product_range(axis.z, a.z - eye.z, b.z - eye.z)
   terms = axis * (point - eye)
   sum_is_held(xs, ys, terms.x, terms.y)
+
+  // The terms are added in the same order as in `dot`.
   sum_is_held(xs.plus(ys), zs, terms.x + terms.y, terms.z)
 }
 

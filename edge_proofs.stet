@@ -33,6 +33,20 @@ pub spec fn Camera.visible_ends(self, a: Vector, b: Vector) -> (ScreenPoint, Scr
   }
 }
 
+// Whether `clipped` has the visible part of each of the polygon's edges.
+pub spec fn Camera.shows_edges<T: Owned>(
+  self,
+  polygon: [Vertex<T>],
+  clipped: [ScreenVertex<T>],
+) -> Bool {
+  every i in 0..polygon.size {
+    if @visible_ends(polygon[i].position, polygon[following(i, polygon.size)].position)
+        is some((from, to)) {
+      has_screen_edge(clipped, from, to)
+    }
+  }
+}
+
 pub proof fn shared_edges_agree(camera: Camera, a: Vector, b: Vector) {
   claim if camera.visible_ends(a, b) is some((from, to)) {
     identical(camera.visible_ends(b, a), some((to, from)))
@@ -50,10 +64,6 @@ proof fn direction_is_ignored(camera: Camera, count: Int, edge: Edge) {
 
   if count == 0 { return }
   direction_is_ignored(camera, count - 1, edge)
-  side = Side.all[count - 1]
-  if camera.edge_after(count - 1, edge) is some(rest) and camera.crosses(side, rest.from, rest.to) {
-    cut_ignores_direction(camera, side, rest.from, rest.to)
-  }
 }
 
 proof fn visible_edge_is_whole(camera: Camera, count: Int, edge: Edge) {
@@ -115,15 +125,55 @@ spec fn Camera.keeps_edges<T: Owned>(
   }
 }
 
-proof fn one_more_side<T: Owned>(
+proof fn whole_edges_are_shown<T: Owned>(
   camera: Camera,
-  done: Int,
-  first: [Corner<T>],
-  before: [Corner<T>],
-  after: [Corner<T>],
+  polygon: [Vertex<T>],
+  whole: [ScreenVertex<T>],
 ) {
-  require 0 <= done < 6
-  require camera.keeps_edges(done, first, before), camera.trims_edges(Side.all[done], before, after)
+  require whole.size == polygon.size
+  require every i, vertex in polygon {
+    camera.sees(vertex.position)
+      and identical(some(whole[i].screen), camera.project(vertex.position))
+  }
 
-  claim camera.keeps_edges(done + 1, first, after)
+  claim camera.shows_edges(polygon, whole)
+
+  prove every i in 0..polygon.size {
+    identical(
+      camera.visible_ends(polygon[i].position, polygon[following(i, polygon.size)].position),
+      some((whole[i].screen, whole[following(i, whole.size)].screen)),
+    )
+  } by {
+    visible_edge_is_whole(camera, 6, Edge {
+      from: camera.place(polygon[i].position),
+      to: camera.place(polygon[following(i, polygon.size)].position),
+    })
+  }
+}
+
+proof fn trimmed_edges_are_shown<T: Owned>(
+  camera: Camera,
+  polygon: [Vertex<T>],
+  untrimmed: [Corner<T>],
+  trimmed: [Corner<T>],
+  clipped: [ScreenVertex<T>],
+) {
+  require untrimmed.size == polygon.size, clipped.size == trimmed.size
+  require every i, vertex in polygon {
+    identical(untrimmed[i].place, camera.place(vertex.position))
+  }
+
+  require trimmed.size == 0 or camera.keeps_edges(6, untrimmed, trimmed)
+  require every i, corner in trimmed {
+    camera.contains(corner.place) and identical(clipped[i].screen, camera.to_screen(corner.place))
+  }
+
+  claim clipped.size == 0 or camera.shows_edges(polygon, clipped)
+
+  prove every i in 0..polygon.size {
+    identical(edge_at(untrimmed, i), Edge {
+      from: camera.place(polygon[i].position),
+      to: camera.place(polygon[following(i, polygon.size)].position),
+    })
+  }
 }

@@ -49,14 +49,7 @@ pub fn Camera.clip<T: Owned + Copy>(
   }
 
   // What's left of each edge depends only on its ends, and so is the same in a neighbor.
-  claim if succeeds and not result.is_empty() {
-    every i in 0..polygon.size {
-      if @visible_ends(polygon[i].position, polygon[following(i, polygon.size)].position)
-          is some((from, to)) {
-        has_screen_edge(result, from, to)
-      }
-    }
-  }
+  claim if succeeds and not result.is_empty() { @shows_edges(polygon, result) }
 
   if polygon.size < 3 { fail :too_few_vertices }
   if polygon.find_where(vertex => not is_in_range(vertex.position)) is some(index) {
@@ -66,40 +59,17 @@ pub fn Camera.clip<T: Owned + Copy>(
   // Most of a scene's polygons are wholly in or wholly out, and need no working lists.
   if polygon.all(vertex => @sees(vertex.position)) {
     whole = polygon.map(vertex => @finish(@corner(vertex)))
-    prove every i in 0..polygon.size {
-      identical(
-        @visible_ends(polygon[i].position, polygon[following(i, polygon.size)].position),
-        some((whole[i].screen, whole[following(i, whole.size)].screen)),
-      )
-    } by {
-      visible_edge_is_whole(self, 6, Edge {
-        from: @place(polygon[i].position),
-        to: @place(polygon[following(i, polygon.size)].position),
-      })
-    }
-
+    proof whole_edges_are_shown(self, polygon, whole)
     return whole
   }
 
   if @is_outside_one_plane(polygon) { return [] }
 
   corners = polygon.map(vertex => @corner(vertex))
-  spec start = corners
+  spec untrimmed = corners
   trimmed = @trim_to_view(corners, blend)
   clipped = trimmed.map(corner => @finish(corner))
-  prove every i in 0..polygon.size {
-    if trimmed.size > 0
-        and @visible_ends(polygon[i].position, polygon[following(i, polygon.size)].position)
-          is some((from, to)) {
-      has_screen_edge(clipped, from, to)
-    }
-  } by {
-    prove identical(edge_at(start, i), Edge {
-      from: @place(polygon[i].position),
-      to: @place(polygon[following(i, polygon.size)].position),
-    })
-  }
-
+  proof trimmed_edges_are_shown(self, polygon, untrimmed, trimmed, clipped)
   clipped
 }
 
@@ -125,13 +95,9 @@ fn Camera.trim_to_view<T: Owned + Copy>(
     invariant corners.size >= 3 and every corner in corners { @passes(done, corner.place) }
     invariant @keeps_edges(done, old corners, corners)
 
-    spec before = corners
     if not corners.all(corner => @clearance(side, corner.place) >= 0.0) {
       corners = @trim(side, corners, blend)
     }
-
-    prove @trims_edges(side, before, corners)
-    proof one_more_side(self, done, old corners, before, corners)
 
     // The polygon missed the view or only touched it.
     if corners.size < 3 { return [] }
@@ -172,7 +138,6 @@ fn Camera.trim<T: Owned + Copy>(
   var kept = List<Corner<T>>()
   kept.reserve(corners.size + 1)
   for i, corner in corners {
-    invariant every earlier in kept { @passes(Int(side) + 1, earlier.place) }
     invariant if i > 0 and @clearance(side, corners[0].place) >= 0.0 {
       kept.size > 0 and identical(kept[0].place, corners[0].place)
     }
