@@ -17,3 +17,18 @@
    each vertex.
 6. The ray through a point's screen position passes through that point.
 7. After I frame some points, I can see all of them.
+
+## Other rules that a user would notice
+- `near` must be over 0 for a perspective lens. It may be 0 for a parallel one, but never negative.
+- An `up` within 1e-12 radians of the direction's line is refused, and no other is guessed.
+- `project` and `sees` treat a point that isn't finite as out of view. `classify` calls a box with
+  such a corner `:partial`. `clip`, `framing`, `ray` and `unproject` fail on such a number.
+- A box is only `:outside` if it misses a plane by more than rounding could explain.
+- `clip` refuses fewer than three vertices, and returns nothing if trimming leaves fewer than three,
+  as when a polygon only touches the view.
+- A concave polygon that's cut into pieces comes back as one outline, joined along the view's edge.
+- `blend` is called from the end of the edge that's nearer the cut, so `t` is at most 0.5. It may be
+  called for points that a later plane trims away.
+- `ray` and `unproject` accept positions outside the viewport.
+- Framing never pulls the far plane in. Points that are all in line with a parallel camera leave its
+  height as it was.

@@ -1,3 +1,105 @@
 # frustum
 
-Perspective and parallel cameras for Stet. SPEC.md says what the package is for.
+Perspective and parallel cameras for Stet. Describe a camera and a viewport, and it projects points,
+turns screen positions into rays, classifies bounding boxes, clips polygons along with their
+vertices' data, and frames a set of points.
+
+Add it to your program with `stet add PATH_TO_THIS_FOLDER local/frustum`.
+
+```stet
+import local/frustum { Camera, Setup, Vertex, Viewport }
+import vectors { vec3 }
+
+fn main() {
+  camera = Camera(Setup {
+    eye: vec3(0.0, 0.0, 5.0),
+    direction: vec3(0.0, 0.0, -1.0),
+    lens: :perspective(90.0.to_radians()),  // Or :parallel(height)
+    near: 1.0,
+    far: 100.0,
+    viewport: Viewport { width: 800.0, height: 600.0 },
+  })
+
+  if camera.project(vec3(2.0, 1.0, 1.0)) is some(screen) {
+    Console.print("{screen.x}, {screen.y} at depth {screen.depth}")  // 550, 225 at depth 4
+  }
+
+  Console.print("{camera.classify(vec3(-1.0, -1.0, 6.0), vec3(1.0, 1.0, 8.0))}")  // outside
+  Console.print("{camera.ray(400.0, 300.0).at(4.0).z}")  // 0
+
+  // Each vertex has a brightness, and the last one is behind the camera.
+  triangle = [
+    Vertex { position: vec3(-1.0, -1.0, 2.0), attributes: 0.0 },
+    Vertex { position: vec3(1.0, -1.0, 2.0), attributes: 0.0 },
+    Vertex { position: vec3(0.0, -1.0, 10.0), attributes: 1.0 },
+  ]
+
+  clipped = camera.clip(triangle, (a, b, t) => a + (b - a) * t)
+  Console.print("{clipped.map(vertex => vertex.attributes)}")  // [0, 0, 0.25, 0.25]
+
+  framed = camera.framing(triangle.map(vertex => vertex.position))
+  Console.print("{framed.sees(triangle[2].position)}")  // true
+}
+```
+
+demo/main.stet is a small viewer that prints a picture of a town. Build it with
+`stet build demo/main.stet -o tmp/town`, and run `tmp/town > tmp/town.svg`.
+
+## Calls
+
+| Call | What it does |
+|-|-|
+| `Camera(setup)` | Makes a camera, or fails and names the bad setting. `up` is +y unless you set it. To change one, write `Camera(Setup { ..camera.setup, viewport })`. |
+| `sees(point)` | Says whether a point is in view. One that's exactly on a plane is. |
+| `project(point)` | Returns the screen position and depth, or none if the point is out of view. |
+| `unproject(screen)` | Returns the world point at a screen position and depth. |
+| `ray(x, y)` | Returns the ray through a screen position, from the near plane to the far one. |
+| `classify(corner, opposite)` | Says whether an axis-aligned box is `:inside`, `:outside` or `:partial`. A box that just misses an edge or a corner of the view can be `:partial` too. |
+| `clip(polygon, blend)` | Returns the visible part, with each vertex's position, attributes and screen point. It's empty if there's none. |
+| `framing(points, margin)` | Returns a camera that faces the same way and shows all of the points, as large as its near plane allows. The margin is the share of the viewport left empty at each edge, and is 0.05 unless you set it. |
+
+- The world is right-handed. The screen's y grows downward, and the middle of the first pixel is at
+  0.5, 0.5.
+- A depth is the distance in front of the eye, along its direction, in world units. With
+  perspective, it's `1 / depth` and `attribute / depth` that change evenly across the screen.
+- Attributes can be of any type that can be copied and holds no borrows, so use Text and not Str.
+  `blend(a, b, t)` returns those at the fraction `t` of the way from a to b. Neighbors get identical
+  attributes at a cut if `blend` always gives the same answer for the same arguments.
+- Numbers are F64s, and a camera's and a polygon's can be up to 1e100. A cut is accurate to about
+  14 digits of its polygon's or the view's size, so make a floor 1e6 wide and not 1e30.
+- On one core, a million points take about 4 ms, a million boxes 10 ms, and a million triangles
+  35 ms, or 300 ms if most of them have to be trimmed.
+
+## What's proved
+
+These hold for the F64 arithmetic that really runs, with all of its rounding. "Visible" means what
+`sees` says, and "behind" means a negative depth along `camera.forward`.
+
+- **Nothing behind the camera gets a screen position.** `project` answers for exactly the visible
+  points, and never for one behind. Every vertex from `clip` has a depth between `near` and `far`,
+  which are never negative, and a polygon wholly behind comes back empty.
+- **A box with any visible point is never `:outside`,** and every point of an `:inside` box is
+  visible.
+- **A polygon whose vertices are all visible comes back unchanged,** with the screen points that
+  `project` gives.
+- **Polygons that share an edge get identical cut points on it.** Unless a polygon is rejected
+  whole, what's left of each edge ends at screen points that depend only on that edge's two
+  vertices, whichever way it runs.
+- `clip` fails only for fewer than three vertices or a coordinate out of range, and framing leaves
+  the direction, up, the near plane and the viewport alone.
+
+The proofs about `clip` are checked for attributes of F64 and of Text.
+
+## What's checked on every call
+
+`framing` tests that its new camera sees every point, and fails if it can't make one that does.
+
+## What's only tested
+
+- That the planes and screen positions are those that the setup describes. They're compared with
+  another library's projection matrices.
+- That `clip` keeps all of the visible part and no more, in the same winding, and that its cuts have
+  the right positions and attributes, identical between neighbors.
+- That boxes which are plainly in or out are called so, and not just `:partial`.
+- That rays and `unproject` undo `project`.
+- That framing succeeds, keeps its margin and fits tightly.
