@@ -92,6 +92,7 @@ fn Camera.trim_to_view<T: Owned + Copy>(
   claim result.size == 0 or @keeps_edges(6, old corners, result)
 
   for done, side in Side.all {
+    // No pass undoes an earlier one.
     invariant corners.size >= 3 and every corner in corners { @passes(done, corner.place) }
     invariant @keeps_edges(done, old corners, corners)
 
