@@ -1,8 +1,9 @@
 // Clipping, judged by geometry that doesn't repeat the method.
+import math { tau }
 import random { Rng }
-import vectors { vec3 }
+import vectors { Vec2, vec2, vec3 }
 import ../fixtures {
-  clip_positions, is_close, parallel_setup, random_camera, random_vector, square_setup,
+  between, clip_positions, is_close, parallel_setup, random_camera, random_vector, square_setup,
 }
 import ../frustum { Camera, ScreenVertex, Setup, Vector, Vertex, max_magnitude }
 
@@ -26,6 +27,68 @@ test "what's left of a triangle is its visible part, wound the same way" (seed: 
     is_visible = u >= 0.0 and v >= 0.0 and u + v <= 1.0 and camera.sees(point)
     expect surrounds(clipped, (b - a).cross(c - a), point) == is_visible
   }
+}
+
+// How many times an outline goes counterclockwise around a point.
+fn winding(outline: [Vec2<F64>], point: Vec2<F64>) -> Int {
+  var turns = 0
+  for i, from in outline {
+    to = outline[(i + 1) % outline.size]
+    is_on_left = (to - from).cross(point - from) > 0.0
+    if from.y <= point.y < to.y and is_on_left { turns += 1 }
+    if to.y <= point.y < from.y and not is_on_left { turns -= 1 }
+  }
+
+  turns
+}
+
+type Shape = convex | star | tangle
+
+fn random_outline(edit rng: Rng, shape: Shape, size: Int, radius: F64) -> List<Vec2<F64>> {
+  List.filled_by(size, i => {
+    turn = if shape == :tangle { rng.float() } else { (F64(i) + rng.float()) / F64(size) }
+    length = if shape == :convex { radius } else { between(edit rng, 0.1, 1.0) * radius }
+    vec2((turn * tau).cos(), (turn * tau).sin()) * length
+  })
+}
+
+// Lays an outline in a random plane, and returns how many visible points of it were tried.
+fn check_coverage(edit rng: Rng, outline: [Vec2<F64>]) -> Int {
+  camera = random_camera(edit rng)
+  center = random_vector(edit rng, 3.0)
+  u = random_vector(edit rng, 1.0).normalize() else return 0
+  v = u.cross(random_vector(edit rng, 1.0)).normalize() else return 0
+  clipped = clip_positions(camera, outline.map(flat => center + u * flat.x + v * flat.y))
+    .map(vertex => vec2(u.dot(vertex.position - center), v.dot(vertex.position - center)))
+
+  var visible = 0
+  for _ in 0..40 {
+    flat = random_vector(edit rng, 8.0).xy()
+    turns = if camera.sees(center + u * flat.x + v * flat.y) { winding(outline, flat) } else { 0 }
+    expect winding(clipped, flat) == turns
+    if turns != 0 { visible += 1 }
+  }
+
+  visible
+}
+
+// The largest radius surrounds the view, so that none of the polygon's own edges is visible.
+test "what's left of a polygon of any shape and size is its visible part" {
+  shape = each(Shape.all)
+  size = each(3, 4, 5, 6, 7, 8, 9, 17, 70, 300)
+  radius = each(4.0, 12.0, 1000.0)
+  var rng = random.new(size), visible = 0
+  while visible < 50 {
+    outline = random_outline(edit rng, shape, size, radius)
+    visible += check_coverage(edit rng, outline)
+  }
+}
+
+test "a polygon that only just reaches into the view keeps that sliver" {
+  camera = Camera(each(square_setup(), parallel_setup()))
+  tip = vec3(10.0 - 1e-12, 0.0, -10.0)
+  clipped = clip_positions(camera, [tip, vec3(20.0, -5.0, -10.0), vec3(20.0, 5.0, -10.0)])
+  expect clipped.size == 3 and clipped.any(vertex => vertex.position == tip)
 }
 
 test "each vertex has the attributes and the screen point of its position" (seed: Int) {
@@ -105,6 +168,22 @@ test "a closed mesh around the camera covers the screen exactly once" (seed: Int
         area += screen_area(clip_positions(camera, face))
       }
     }
+  }
+
+  expect area.is_near(200.0 * 200.0, 1e-6)
+}
+
+test "a round room with many walls covers the screen exactly once" (seed: Int) {
+  var rng = random.new(seed)
+  camera = Camera(Setup { ..square_setup(), direction: random_vector(edit rng, 1.0) })
+  plan = random_outline(edit rng, :convex, rng.between(8, 40), 20.0)
+  floor = plan.map(flat => vec3(flat.x, -4.0, flat.y))
+  ceiling = plan.map(flat => vec3(flat.x, 9.0, flat.y))
+  var area =
+    screen_area(clip_positions(camera, floor)) + screen_area(clip_positions(camera, ceiling))
+  for i in 0..plan.size {
+    next = (i + 1) % plan.size
+    area += screen_area(clip_positions(camera, [floor[i], floor[next], ceiling[next], ceiling[i]]))
   }
 
   expect area.is_near(200.0 * 200.0, 1e-6)
