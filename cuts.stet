@@ -48,6 +48,10 @@ fn Camera.cut(self, side: Side, a: Place, b: Place) -> Cut {
     @passes(Int(side) + 1, result.place)
   }
 
+  claim if @passes(Int(side), a) and @passes(Int(side), b) and a.has_no_nan() and b.has_no_nan() {
+    result.place.has_no_nan()
+  }
+
   (from_a, from_b) = (@clearance(side, a), @clearance(side, b))
   is_from_b = from_b.abs() < from_a.abs() or (from_b.abs() == from_a.abs() and from_b > 0.0)
   (start, end) = if is_from_b { (b, a) } else { (a, b) }

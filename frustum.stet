@@ -7,7 +7,7 @@ pub module
 
 must only panic explicitly
 
-part volume, points, rays, boxes, box_proofs, cuts, polygons, edge_proofs, framing
+part volume, points, rays, boxes, box_proofs, cuts, polygons, edge_proofs, coverage_proofs, framing
 
 import math { pi }
 import vectors { Vec3, vec3 }

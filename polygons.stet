@@ -51,6 +51,16 @@ pub fn Camera.clip<T: Owned + Copy>(
   // What's left of each edge depends only on its ends, and so is the same in a neighbor.
   claim if succeeds and not result.is_empty() { @shows_edges(polygon, result) }
 
+  // A polygon isn't thrown away if one of its edges passes through the view,
+  claim if succeeds and @can_measure(polygon) and @has_edge_in_view(polygon) { result.size >= 3 }
+
+  // or if one of its vertices is in view and on none of the planes.
+  claim if succeeds and @can_measure(polygon) {
+    every vertex in polygon {
+      if @is_well_inside(@place(vertex.position)) { result.size >= 3 }
+    }
+  }
+
   if polygon.size < 3 { fail :too_few_vertices }
   if polygon.find_where(vertex => not is_in_range(vertex.position)) is some(index) {
     fail :bad_vertex(index)
@@ -70,6 +80,7 @@ pub fn Camera.clip<T: Owned + Copy>(
   trimmed = @trim_to_view(corners, blend)
   clipped = trimmed.map(corner => @finish(corner))
   proof trimmed_edges_are_shown(self, polygon, untrimmed, trimmed, clipped)
+  proof corners_enter_view(self, polygon, untrimmed)
   clipped
 }
 
@@ -90,12 +101,15 @@ fn Camera.trim_to_view<T: Owned + Copy>(
   claim result.size == 0 or result.size >= 3
   claim every corner in result { @contains(corner.place) }
   claim result.size == 0 or @keeps_edges(6, old corners, result)
+  claim if has_no_nan(old corners) and @enters_view(old corners) { result.size >= 3 }
 
   for done, side in Side.all {
     // No pass undoes an earlier one.
     invariant corners.size >= 3 and every corner in corners { @passes(done, corner.place) }
     invariant @keeps_edges(done, old corners, corners)
+    invariant if has_no_nan(old corners) { has_no_nan(corners) }
 
+    proof some_corner_is_inside(self, side, old corners, corners)
     if not corners.all(corner => @clearance(side, corner.place) >= 0.0) {
       corners = @trim(side, corners, blend)
     }
@@ -135,6 +149,14 @@ fn Camera.trim<T: Owned + Copy>(
 
   claim every corner in result { @passes(Int(side) + 1, corner.place) }
   claim @trims_edges(side, corners, result)
+  claim if has_no_nan(corners) { has_no_nan(result) }
+
+  // A corner that's past the plane is kept, along with a neighbor or a cut on each side of it.
+  claim if has_no_nan(corners) and corners.size >= 3 {
+    every corner in corners {
+      if @clearance(side, corner.place) > 0.0 { result.size >= 3 }
+    }
+  }
 
   var kept = List<Corner<T>>()
   kept.reserve(corners.size + 1)
@@ -149,6 +171,15 @@ fn Camera.trim<T: Owned + Copy>(
           kept.size > 0 and identical(kept[kept.size - 1].place, rest.from)
         } else {
           has_inner_edge(kept, rest)
+        }
+      }
+    }
+
+    invariant if has_no_nan(corners) { has_no_nan(kept) }
+    invariant if has_no_nan(corners) and corners.size >= 3 {
+      every j in 0..corners.size {
+        if @clearance(side, corners[j].place) > 0.0 {
+          kept.size >= @kept_around(side, corners, j, i)
         }
       }
     }

@@ -103,3 +103,29 @@ test "what isn't a polygon is refused" {
   expect clip_positions(camera, List.filled(each(0..3), good)) fails :too_few_vertices
   expect clip_positions(camera, [good, bad, good]) fails :bad_vertex(1)
 }
+
+// The proofs that no visible polygon is thrown away rely on this.
+test "measuring a vertex can't overflow, even at the limits of what's accepted" {
+  eye = vec3(1e100, -1e100, 1e100)
+  camera = Camera(Setup {
+    eye,
+    direction: each(vec3(0.0, 0.0, -1.0), vec3(-1.0, 1.0, -1.0), vec3(1.0, 1.0, 0.0)),
+    lens: each(Lens.perspective(pi / 2.0), Lens.parallel(2.0)),
+    near: 1.0,
+    far: 1e100,
+    viewport: Viewport { width: 1e100, height: 1.0 },
+  })
+
+  n = max_magnitude
+  place = camera.place(vec3(each(-n, n), each(-n, n), each(-n, n)))
+  expect [place.left, place.right, place.top, place.bottom, place.depth].all(x => x.abs() < 1e202)
+}
+
+test "a polygon is kept when the camera and its vertices are at the limits" {
+  viewport = Viewport { width: 1e100, height: 1.0 }
+  camera = Camera(Setup { ..square_setup(), far: 1e100, viewport })
+  positions = [vec3(0.0, 0.0, -5.0), vec3(1e100, 1e100, 1e100), vec3(-1e100, 1e100, -1e100)]
+  clipped = clip_positions(camera, positions)
+  expect clipped.any(vertex => vertex.position == positions[0])
+  expect clipped.all(vertex => vertex.position.is_finite())
+}

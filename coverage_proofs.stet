@@ -1,0 +1,136 @@
+// Why a polygon that reaches into the view isn't thrown away. At each plane, one of its corners is
+// strictly inside, and that alone leaves three corners.
+part of frustum
+
+// Whether measuring the vertices gives numbers, and no NaN from an overflow. `max_magnitude` is
+// there to ensure it, but the prover doesn't follow floats that large, so that part is only tested.
+pub spec fn Camera.can_measure<T: Owned>(self, polygon: [Vertex<T>]) -> Bool {
+  every vertex in polygon { @place(vertex.position).has_no_nan() }
+}
+
+// Whether the edge from a to b has a visible part, which doesn't just touch a plane or lie in one.
+pub spec fn Camera.passes_through_view(self, a: Vector, b: Vector) -> Bool {
+  edge = Edge { from: @place(a), to: @place(b) }
+  @outlasts_planes(edge) and every side: Side { @reaches_inside(side, edge) }
+}
+
+pub spec fn Camera.has_edge_in_view<T: Owned>(self, polygon: [Vertex<T>]) -> Bool {
+  any i in 0..polygon.size {
+    @passes_through_view(polygon[i].position, polygon[following(i, polygon.size)].position)
+  }
+}
+
+spec fn Camera.is_well_inside(self, place: Place) -> Bool {
+  @setup.near < place.depth < @setup.far
+    and place.left > 0.0
+    and place.right > 0.0
+    and place.top > 0.0
+    and place.bottom > 0.0
+}
+
+spec fn Camera.reaches_inside(self, side: Side, edge: Edge) -> Bool {
+  @clearance(side, edge.from) > 0.0 or @clearance(side, edge.to) > 0.0
+}
+
+// Whether what the earlier planes leave of an edge always reaches inside the next one.
+spec fn Camera.outlasts_planes(self, edge: Edge) -> Bool {
+  every side: Side {
+    @edge_after(Int(side), edge) is some(rest) and @reaches_inside(side, rest)
+  }
+}
+
+spec fn Camera.enters_view<T: Owned>(self, corners: [Corner<T>]) -> Bool {
+  any i in 0..corners.size { @outlasts_planes(edge_at(corners, i)) }
+}
+
+spec fn Place.has_no_nan(self) -> Bool {
+  not (@left.is_nan() or @right.is_nan() or @top.is_nan() or @bottom.is_nan() or @depth.is_nan())
+}
+
+spec fn has_no_nan<T: Owned>(corners: [Corner<T>]) -> Bool {
+  every corner in corners { corner.place.has_no_nan() }
+}
+
+// How many corners the first `done` edges leave, of the three that are due to the corner at
+// `inside`. A neighbor that's outside the plane is replaced by a cut.
+spec fn Camera.kept_around<T: Owned>(
+  self,
+  side: Side,
+  corners: [Corner<T>],
+  inside: Int,
+  done: Int,
+) -> Int {
+  require 0 <= inside < corners.size
+
+  before = if inside == 0 { corners.size - 1 } else { inside - 1 }
+  next = following(inside, corners.size)
+  after = if @clearance(side, corners[next].place) >= 0.0 { next } else { inside }
+  (if before < done { 1 } else { 0 })
+    + (if inside < done { 1 } else { 0 })
+    + (if after < done { 1 } else { 0 })
+}
+
+proof fn some_corner_is_inside<T: Owned>(
+  camera: Camera,
+  side: Side,
+  untrimmed: [Corner<T>],
+  corners: [Corner<T>],
+) {
+  require camera.keeps_edges(Int(side), untrimmed, corners)
+
+  claim if camera.enters_view(untrimmed) {
+    any corner in corners { camera.clearance(side, corner.place) > 0.0 }
+  }
+}
+
+// An edge that starts well inside the view keeps that end.
+proof fn inner_end_is_kept(camera: Camera, count: Int, edge: Edge) {
+  require 0 <= count <= 6, camera.is_well_inside(edge.from), edge.to.has_no_nan()
+
+  claim camera.edge_after(count, edge) is some(rest)
+    and identical(rest.from, edge.from)
+    and rest.to.has_no_nan()
+    and camera.passes(count, rest.to)
+
+  if count > 0 { inner_end_is_kept(camera, count - 1, edge) }
+}
+
+proof fn inner_end_outlasts_planes(camera: Camera, edge: Edge) {
+  require camera.is_well_inside(edge.from), edge.to.has_no_nan()
+
+  claim camera.outlasts_planes(edge)
+
+  prove every side: Side {
+    camera.edge_after(Int(side), edge) is some(rest) and camera.reaches_inside(side, rest)
+  } by {
+    inner_end_is_kept(camera, Int(side), edge)
+  }
+}
+
+proof fn corners_enter_view<T: Owned>(camera: Camera, polygon: [Vertex<T>], corners: [Corner<T>]) {
+  require corners.size == polygon.size
+  require every i, vertex in polygon { identical(corners[i].place, camera.place(vertex.position)) }
+
+  claim if camera.can_measure(polygon) { has_no_nan(corners) }
+  claim if camera.has_edge_in_view(polygon) { camera.enters_view(corners) }
+  claim every vertex in polygon {
+    if camera.can_measure(polygon) and camera.is_well_inside(camera.place(vertex.position)) {
+      camera.enters_view(corners)
+    }
+  }
+
+  prove every i in 0..polygon.size {
+    identical(edge_at(corners, i), Edge {
+      from: camera.place(polygon[i].position),
+      to: camera.place(polygon[following(i, polygon.size)].position),
+    })
+  }
+
+  prove every i in 0..polygon.size {
+    if camera.can_measure(polygon) and camera.is_well_inside(camera.place(polygon[i].position)) {
+      camera.outlasts_planes(edge_at(corners, i))
+    }
+  } by {
+    inner_end_outlasts_planes(camera, edge_at(corners, i))
+  }
+}
