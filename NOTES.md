@@ -9,7 +9,7 @@
   never be shown. It also pushes the far plane back, and sets a parallel camera's height.
 
 ## Rules that must always hold
-1. Nothing behind the camera is ever given a screen position.
+1. Nothing behind the camera is ever given a screen position, not even a cut that's been rounded.
 2. A box that is even partly visible is never classified as outside.
 3. A polygon wholly in view comes back unchanged.
 4. Polygons that share an edge get identical cut points on it, so a mesh shows no cracks.

@@ -44,6 +44,10 @@ pub fn Camera.clip<T: Owned + Copy>(
     every vertex in result { 0.0 <= @setup.near <= vertex.screen.depth <= @setup.far }
   }
 
+  claim if succeeds {
+    every vertex in result { not @forward.dot(vertex.position - @setup.eye) < 0.0 }
+  }
+
   claim if succeeds and polygon.all(vertex => @forward.dot(vertex.position - @setup.eye) < 0.0) {
     result.is_empty()
   }
@@ -100,6 +104,7 @@ fn Camera.trim_to_view<T: Owned + Copy>(
 
   claim result.size == 0 or result.size >= 3
   claim every corner in result { @contains(corner.place) }
+  claim if @are_in_place(old corners) { @are_in_place(result) }
   claim result.size == 0 or @keeps_edges(6, old corners, result)
   claim if has_no_nan(old corners) and @enters_view(old corners) { result.size >= 3 }
 
@@ -108,6 +113,7 @@ fn Camera.trim_to_view<T: Owned + Copy>(
     invariant corners.size >= 3 and every corner in corners { @passes(done, corner.place) }
     invariant @keeps_edges(done, old corners, corners)
     invariant if has_no_nan(old corners) { has_no_nan(corners) }
+    invariant if @are_in_place(old corners) { @are_in_place(corners) }
 
     proof some_corner_is_inside(self, side, old corners, corners)
     if not corners.all(corner => @clearance(side, corner.place) >= 0.0) {
@@ -130,6 +136,13 @@ fn Camera.is_outside_one_plane<T: Owned>(self, polygon: [Vertex<T>]) -> Bool {
 // A vertex while its polygon is being trimmed. Only the user's own vertices have a position.
 data Corner<T: Owned> { place: Place, position: Vector?, attributes: T }
 
+// Whether the corners that have a position have that position's place.
+spec fn Camera.are_in_place<T: Owned>(self, corners: [Corner<T>]) -> Bool {
+  every corner in corners {
+    if corner.position is some(position) { identical(corner.place, @place(position)) }
+  }
+}
+
 fn Camera.corner<T: Owned + Copy>(self, vertex: Vertex<T>) -> Corner<T> {
   Corner {
     place: @place(vertex.position),
@@ -150,6 +163,7 @@ fn Camera.trim<T: Owned + Copy>(
   claim every corner in result { @passes(Int(side) + 1, corner.place) }
   claim @trims_edges(side, corners, result)
   claim if has_no_nan(corners) { has_no_nan(result) }
+  claim if @are_in_place(corners) { @are_in_place(result) }
 
   // A corner that's past the plane is kept, along with a neighbor or a cut on each side of it.
   claim if has_no_nan(corners) and corners.size >= 3 {
@@ -201,12 +215,28 @@ fn Camera.trim<T: Owned + Copy>(
   kept
 }
 
-// A cut's position comes from its screen point. Blending the ends of a very long edge could put it
-// behind the camera.
 fn Camera.finish<T: Owned + Copy>(self, take corner: Corner<T>) -> ScreenVertex<T> {
   proved require @contains(corner.place)
 
   screen = @to_screen(corner.place)
-  position = corner.position else @to_world(screen)
+  position = corner.position else @cut_position(screen)
   ScreenVertex { position, attributes: take corner.attributes, screen }
+}
+
+// A cut's position comes from its screen point. Blending the ends of a very long edge could put it
+// far behind the camera.
+fn Camera.cut_position(self, screen: ScreenPoint) -> Vector {
+  claim not @forward.dot(result - @setup.eye) < 0.0
+
+  position = @to_world(screen)
+  from_eye = position - @setup.eye
+  depth = @forward.dot(from_eye)
+  if depth >= 0.0 { return position }
+
+  // The cut is level with the eye, or nearly, and rounding has left it just behind.
+  rounding = F64.epsilon() * (8.0 * from_eye.max_abs_component() + position.max_abs_component())
+  moved = position + @forward * (rounding - depth)
+
+  // That step only falls short if it underflows, and then the eye itself is within 1e-300.
+  if @forward.dot(moved - @setup.eye) >= 0.0 { moved } else { @setup.eye }
 }

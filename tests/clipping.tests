@@ -204,3 +204,51 @@ test "vertices of any size come back on the screen and in front of the eye" (see
     expect camera.forward.dot(vertex.position - camera.setup.eye) > 0.0
   }
 }
+
+fn depth_of(camera: Camera, position: Vector) -> F64 {
+  camera.forward.dot(position - camera.setup.eye)
+}
+
+// Cuts on a near plane that's within rounding of the eye could land on either side of the eye.
+test "no cut's position is behind the eye, and each is still where its edge is cut" (seed: Int) {
+  var rng = random.new(seed), cuts = 0
+  while cuts < 20 {
+    setup = random_camera(edit rng).setup
+    eye = random_vector(edit rng, rng.choice([0.0, 5.0, 1e6, 1e12]) else never)
+    near = if setup.lens is :parallel(_) { 0.0 } else { 1e-6 }
+    camera = Camera(Setup { ..setup, eye, near })
+    offsets = List.filled_by(3, _ => random_vector(edit rng, 8.0))
+    for vertex in clip_positions(camera, offsets.map(offset => eye + offset)) {
+      expect depth_of(camera, vertex.position) >= 0.0
+      expect (vertex.position - vertex.attributes).length() <= 1e-14 * (eye.length() + 200.0)
+      if vertex.screen.depth == near { cuts += 1 }
+    }
+  }
+}
+
+test "no cut's position is behind the eye, however small or large the scene" {
+  size = each(1e-320, 1e-310, 1e-300, 1e-9, 1.0, 1e9, 1e98)
+  var rng = random.new(1), cuts = 0
+  while cuts < 100 {
+    direction = random_vector(edit rng, 1.0)
+    eye = random_vector(edit rng, size)
+    camera = Camera(Setup { ..parallel_setup(), eye, direction, lens: :parallel(size), far: size })
+    for vertex in clip_positions(camera, List.filled_by(3, _ => random_vector(edit rng, size))) {
+      expect depth_of(camera, vertex.position) >= 0.0
+      error = (vertex.position - vertex.attributes).max_abs_component()
+      expect error <= max(1e-13 * size, 1e-300)
+      if vertex.screen.depth == 0.0 { cuts += 1 }
+    }
+  }
+}
+
+// `sees` may refuse a cut's position, which is on a plane until it's rounded.
+test "a cut's position is within rounding of the view" (seed: Int) {
+  var rng = random.new(seed)
+  camera = random_camera(edit rng)
+  Setup { eye, near, far, .. } = camera.setup
+  middle = eye + camera.forward * ((near + far) / 2.0)
+  for vertex in clip_positions(camera, List.filled_by(5, _ => random_vector(edit rng, 12.0))) {
+    expect camera.sees(vertex.position + (middle - vertex.position) * 1e-12)
+  }
+}
