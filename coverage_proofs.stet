@@ -134,3 +134,34 @@ proof fn corners_enter_view<T: Owned>(camera: Camera, polygon: [Vertex<T>], corn
     inner_end_outlasts_planes(camera, edge_at(corners, i))
   }
 }
+
+// What's left of an edge that outlasts the planes is inside them.
+proof fn outlasting_edge_remains(camera: Camera, count: Int, edge: Edge) {
+  require 0 <= count <= 6, camera.outlasts_planes(edge)
+  require edge.from.has_no_nan(), edge.to.has_no_nan()
+
+  claim camera.edge_after(count, edge) is some(rest)
+    and rest.from.has_no_nan()
+    and rest.to.has_no_nan()
+    and camera.passes(count, rest.from)
+    and camera.passes(count, rest.to)
+
+  if count == 0 { return }
+  outlasting_edge_remains(camera, count - 1, edge)
+  side = Side.all[count - 1]
+  prove camera.edge_after(Int(side), edge) is some(rest) and camera.reaches_inside(side, rest)
+}
+
+proof fn passing_ignores_direction(camera: Camera, a: Vector, b: Vector) {
+  require camera.passes_through_view(a, b)
+
+  claim camera.passes_through_view(b, a)
+
+  edge = Edge { from: camera.place(a), to: camera.place(b) }
+  prove every side: Side {
+    camera.edge_after(Int(side), edge.reversed()) is some(rest)
+      and camera.reaches_inside(side, rest)
+  } by {
+    direction_is_ignored(camera, Int(side), edge)
+  }
+}

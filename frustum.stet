@@ -7,7 +7,17 @@ pub module
 
 must only panic explicitly
 
-part volume, points, rays, boxes, box_proofs, cuts, polygons, edge_proofs, coverage_proofs, framing
+part volume
+part points
+part rays
+part boxes
+part box_proofs
+part cuts
+part polygons
+part edge_proofs
+part vertex_proofs
+part coverage_proofs
+part framing
 
 import math { pi }
 import vectors { Vec3, vec3 }

@@ -55,6 +55,9 @@ pub fn Camera.clip<T: Owned + Copy>(
   // What's left of each edge depends only on its ends, and so is the same in a neighbor.
   claim if succeeds and not result.is_empty() { @shows_edges(polygon, result) }
 
+  // So do the positions and the attributes there.
+  claim if succeeds and not result.is_empty() { @shows_segments(polygon, result, blend) }
+
   // A polygon isn't thrown away if one of its edges passes through the view,
   claim if succeeds and @can_measure(polygon) and @has_edge_in_view(polygon) { result.size >= 3 }
 
@@ -74,6 +77,7 @@ pub fn Camera.clip<T: Owned + Copy>(
   if polygon.all(vertex => @sees(vertex.position)) {
     whole = polygon.map(vertex => @finish(@corner(vertex)))
     proof whole_edges_are_shown(self, polygon, whole)
+    proof whole_segments_are_shown(self, polygon, whole, blend)
     return whole
   }
 
@@ -84,6 +88,7 @@ pub fn Camera.clip<T: Owned + Copy>(
   trimmed = @trim_to_view(corners, blend)
   clipped = trimmed.map(corner => @finish(corner))
   proof trimmed_edges_are_shown(self, polygon, untrimmed, trimmed, clipped)
+  proof trimmed_segments_are_shown(self, polygon, untrimmed, trimmed, clipped, blend)
   proof corners_enter_view(self, polygon, untrimmed)
   clipped
 }
@@ -106,12 +111,14 @@ fn Camera.trim_to_view<T: Owned + Copy>(
   claim every corner in result { @contains(corner.place) }
   claim if @are_in_place(old corners) { @are_in_place(result) }
   claim result.size == 0 or @keeps_edges(6, old corners, result)
+  claim result.size == 0 or @keeps_segments(6, old corners, result, blend)
   claim if has_no_nan(old corners) and @enters_view(old corners) { result.size >= 3 }
 
   for done, side in Side.all {
     // No pass undoes an earlier one.
     invariant corners.size >= 3 and every corner in corners { @passes(done, corner.place) }
     invariant @keeps_edges(done, old corners, corners)
+    invariant @keeps_segments(done, old corners, corners, blend)
     invariant if has_no_nan(old corners) { has_no_nan(corners) }
     invariant if @are_in_place(old corners) { @are_in_place(corners) }
 
@@ -162,6 +169,7 @@ fn Camera.trim<T: Owned + Copy>(
 
   claim every corner in result { @passes(Int(side) + 1, corner.place) }
   claim @trims_edges(side, corners, result)
+  claim @trims_segments(side, corners, result, blend)
   claim if has_no_nan(corners) { has_no_nan(result) }
   claim if @are_in_place(corners) { @are_in_place(result) }
 
@@ -176,7 +184,7 @@ fn Camera.trim<T: Owned + Copy>(
   kept.reserve(corners.size + 1)
   for i, corner in corners {
     invariant if i > 0 and @clearance(side, corners[0].place) >= 0.0 {
-      kept.size > 0 and identical(kept[0].place, corners[0].place)
+      kept.size > 0 and identical(kept[0], corners[0])
     }
 
     invariant every j in 0..i {
@@ -185,6 +193,16 @@ fn Camera.trim<T: Owned + Copy>(
           kept.size > 0 and identical(kept[kept.size - 1].place, rest.from)
         } else {
           has_inner_edge(kept, rest)
+        }
+      }
+    }
+
+    invariant every j in 0..i {
+      if @trimmed_segment(side, segment_at(corners, j), blend) is some(rest) {
+        if j == i - 1 and @clearance(side, segment_at(corners, j).to.place) >= 0.0 {
+          kept.size > 0 and identical(kept[kept.size - 1], rest.from)
+        } else {
+          has_inner_segment(kept, rest)
         }
       }
     }
@@ -201,18 +219,28 @@ fn Camera.trim<T: Owned + Copy>(
     next = corners[following(i, corners.size)]
     if @clearance(side, corner.place) >= 0.0 { kept.push(corner) }
     if @crosses(side, corner.place, next.place) {
-      cut = @cut(side, corner.place, next.place)
-      attributes = if cut.is_from_b {
-        blend(next.attributes, corner.attributes, cut.fraction)
-      } else {
-        blend(corner.attributes, next.attributes, cut.fraction)
-      }
-
-      kept.push(Corner { place: cut.place, position: none, attributes })
+      kept.push(@cut_corner(side, corner, next, blend))
     }
   }
 
   kept
+}
+
+fn Camera.cut_corner<T: Owned + Copy>(
+  self,
+  side: Side,
+  a: Corner<T>,
+  b: Corner<T>,
+  blend: fn(T, T, F64) -> T,
+) -> Corner<T> {
+  cut = @cut(side, a.place, b.place)
+  attributes = if cut.is_from_b {
+    blend(b.attributes, a.attributes, cut.fraction)
+  } else {
+    blend(a.attributes, b.attributes, cut.fraction)
+  }
+
+  Corner { place: cut.place, position: none, attributes }
 }
 
 fn Camera.finish<T: Owned + Copy>(self, take corner: Corner<T>) -> ScreenVertex<T> {
