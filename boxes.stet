@@ -21,6 +21,15 @@ pub fn Camera.classify(self, corner: Vector, opposite: Vector) -> Visibility {
     if is_in_box(point, corner, opposite) and result == :inside { @sees(point) }
   }
 
+  // A box is culled if its eight corners are all plainly outside the same plane.
+  claim if @misses_a_plane(corner, opposite) { result == :outside }
+
+  // A box whose eight corners are all visible is inside.
+  claim if @sees_corners(corner, opposite) { result == :inside }
+
+  // A box that's endless or isn't a number gets neither of those answers.
+  claim if not (corner.is_finite() and opposite.is_finite()) { result == :partial }
+
   (a, b) = (corner - @setup.eye, opposite - @setup.eye)
   extent = @extent(a, b)
   prove every point: Vector {
@@ -30,6 +39,12 @@ pub fn Camera.classify(self, corner: Vector, opposite: Vector) -> Visibility {
   }
 
   reach = max(a.max_abs_component(), b.max_abs_component())
+  prove if @misses_a_plane(corner, opposite) { @excludes(extent, reach) } by {
+    missing_box_is_excluded(self, corner, opposite)
+  }
+
+  proof endless_box_has_no_bounds(self, corner, opposite)
+  proof visible_box_is_enclosed(self, corner, opposite)
   if @excludes(extent, reach) { :outside } else if @encloses(extent) { :inside } else { :partial }
 }
 
@@ -85,13 +100,15 @@ fn Camera.excludes(self, extent: Extent, reach: F64) -> Bool {
 }
 
 fn Plane.excludes(self, clearances: Range, reach: F64) -> Bool {
+  claim if result { reach.is_finite() }
+
   is_well_below(clearances.high, 0.0, @inward.max_abs_component() * reach + @clearance_of_eye)
 }
 
 // The planes themselves are rounded, so a box is only outside one if it misses by more than
 // rounding could explain in numbers of this scale. Then it's out of view in exact geometry too.
 fn is_well_below(x: F64, limit: F64, scale: F64) -> Bool {
-  claim if result { x < limit }
+  claim if result { x < limit and scale.is_finite() }
 
   limit - x > 32.0 * F64.epsilon() * scale.abs()
 }

@@ -72,3 +72,35 @@ test "a box's class agrees with the points in it" (seed: Int) {
     expect class != :outside or not samples.any(point => camera.sees(point))
   }
 }
+
+// How far a point is outside each of the six planes, worked out from the setup by trigonometry.
+fn distances_outside(camera: Camera, point: Vector) -> [F64; 6] {
+  Setup { eye, lens, near, far, viewport, .. } = camera.setup
+  (x, y) = (camera.right.dot(point - eye), camera.up.dot(point - eye))
+  depth = camera.forward.dot(point - eye)
+  top = match lens {
+    :perspective(angle) => depth * (angle / 2.0).tan()
+    :parallel(height) => height / 2.0
+  }
+
+  side = top * viewport.width / viewport.height
+  [near - depth, depth - far, -side - x, x - side, y - top, -top - y]
+}
+
+test "a turned camera culls just the boxes that are wholly outside one plane" (seed: Int) {
+  var rng = random.new(seed), unseen = Set.of(List.filled_by(6, i => i))
+  while not unseen.is_empty() {
+    camera = random_camera(edit rng)
+    corner = random_vector(edit rng, 12.0)
+    size = random_vector(edit rng, 3.0)
+    distances = List.filled_by(8, i => {
+      distances_outside(camera, corner + size * vec3(F64(i % 2), F64(i / 2 % 2), F64(i / 4)))
+    })
+
+    missed = List.filled_by(6, i => i).filter(plane => distances.all(each => each[plane] > 0.0))
+    expect (camera.classify(corner, corner + size) == :outside) == not missed.is_empty()
+
+    // It goes on until each plane has culled a box by itself.
+    if missed is [plane] { _ = unseen.swap_remove(plane) }
+  }
+}

@@ -12,6 +12,7 @@ part points
 part rays
 part boxes
 part box_proofs
+part culling_proofs
 part cuts
 part polygons
 part edge_proofs

@@ -85,6 +85,7 @@ pub fn Camera.clip<T: Owned + Copy>(
 
   corners = polygon.map(vertex => @corner(vertex))
   spec untrimmed = corners
+  prove @are_in_place(corners)
   trimmed = @trim_to_view(corners, blend)
   clipped = trimmed.map(corner => @finish(corner))
   proof trimmed_edges_are_shown(self, polygon, untrimmed, trimmed, clipped)
@@ -143,11 +144,13 @@ fn Camera.is_outside_one_plane<T: Owned>(self, polygon: [Vertex<T>]) -> Bool {
 // A vertex while its polygon is being trimmed. Only the user's own vertices have a position.
 data Corner<T: Owned> { place: Place, position: Vector?, attributes: T }
 
-// Whether the corners that have a position have that position's place.
+// Whether a corner that has a position has that position's place.
+spec fn Camera.is_in_place<T: Owned>(self, corner: Corner<T>) -> Bool {
+  if corner.position is some(position) { identical(corner.place, @place(position)) }
+}
+
 spec fn Camera.are_in_place<T: Owned>(self, corners: [Corner<T>]) -> Bool {
-  every corner in corners {
-    if corner.position is some(position) { identical(corner.place, @place(position)) }
-  }
+  every corner in corners { @is_in_place(corner) }
 }
 
 fn Camera.corner<T: Owned + Copy>(self, vertex: Vertex<T>) -> Corner<T> {
@@ -245,6 +248,8 @@ fn Camera.cut_corner<T: Owned + Copy>(
 
 fn Camera.finish<T: Owned + Copy>(self, take corner: Corner<T>) -> ScreenVertex<T> {
   proved require @contains(corner.place)
+
+  claim if @is_in_place(corner) { not @forward.dot(result.position - @setup.eye) < 0.0 }
 
   screen = @to_screen(corner.place)
   position = corner.position else @cut_position(screen)

@@ -39,4 +39,8 @@ fn Camera.contains(self, place: Place) -> Bool {
 }
 
 // Whether a point is in view. One that's exactly on a plane is, and one that isn't finite is not.
-pub fn Camera.sees(self, point: Vector) -> Bool { @contains(@place(point)) }
+pub fn Camera.sees(self, point: Vector) -> Bool {
+  claim if not point.is_finite() { not result }
+
+  @contains(@place(point))
+}
