@@ -32,6 +32,16 @@ pub fn Camera.framing(self, points: [Vector], margin: F64 = 0.05) -> Camera fail
     })
   }
 
+  // The far plane is never pulled in, and only a parallel lens's height can change.
+  claim if succeeds { result.setup.far >= @setup.far }
+  claim if succeeds {
+    if @setup.lens is :parallel(_) {
+      result.setup.lens is :parallel(_)
+    } else {
+      identical(result.setup.lens, @setup.lens)
+    }
+  }
+
   if points.is_empty() { fail :no_points }
   if points.find_where(point => not is_in_range(point)) is some(index) { fail :bad_point(index) }
   if not (0.0 <= margin < 0.5) { fail :bad_margin }

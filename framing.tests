@@ -21,9 +21,27 @@ test "a parallel camera gets the height that it needs" {
   expect tall.framing(flat_square(), 0.0).setup.lens == :parallel(32.0)
 }
 
+test "the margin is a twentieth of the viewport unless it's set" {
+  camera = Camera(each(square_setup(), parallel_setup())).framing(flat_square())
+  screen = camera.project(flat_square()[0]) else panic("a framed point is out of view")
+  expect screen.x.is_near(10.0, 1e-9) and screen.y.is_near(190.0, 1e-9)
+}
+
 test "the far plane goes back to take in a deep scene" {
   camera = Camera(square_setup()).framing([vec3(0.0, 0.0, 0.0), vec3(0.0, 0.0, -500.0)])
   expect camera.setup.eye == vec3(0.0, 0.0, 1.0) and camera.setup.far == 501.0
+}
+
+test "a parallel camera's far plane goes back no more than it has to" {
+  camera = Camera(Setup { ..parallel_setup(), near: 2.0 })
+    .framing([vec3(0.0, 0.0, 0.0), vec3(4.0, 0.0, -500.0)])
+  expect camera.setup.eye == vec3(2.0, 0.0, 2.0) and camera.setup.far == 502.0
+}
+
+test "a parallel camera zooms in on a scene that's tiny, or that's thin for its depth" {
+  (height, depth) = each((1e-200, 0.0), (1e-9, 0.0), (1e-9, 50.0))
+  points = [vec3(0.0, 0.0, 0.0), vec3(0.0, height, -depth)]
+  expect Camera(parallel_setup()).framing(points, 0.0).setup.lens == :parallel(height)
 }
 
 test "points in line with the camera land in the middle, and the lens stays as it was" {
@@ -36,6 +54,12 @@ test "points in line with the camera land in the middle, and the lens stays as i
     screen = framed.project(point) else panic("a framed point is out of view")
     expect screen.x.is_near(100.0, 1e-9) and screen.y.is_near(100.0, 1e-9)
   }
+}
+
+test "points that are almost in line still widen a lens that's too narrow for them" {
+  camera = Camera(Setup { ..parallel_setup(), lens: :parallel(1e-20) })
+  points = [vec3(0.0, 0.0, 0.0), vec3(0.0, 1e-14, -50.0)]
+  expect camera.framing(points, 0.25).setup.lens == :parallel(2e-14)
 }
 
 test "what can't be framed is refused" {
@@ -70,6 +94,51 @@ fn spans(shares: [F64], margin: F64) -> Bool {
   shares.any(share => share.is_near(margin, 1e-9))
     and shares.any(share => share.is_near(1.0 - margin, 1e-9))
 }
+
+// Far from the origin, an F64 holds fewer of the scene's digits. With no margin, the first fit
+// often leaves a point just out of view, so this also limits how much it's loosened.
+test "framed points are centered, and the depths reach no farther than they must" (seed: Int) {
+  var rng = random.new(seed)
+  before = random_camera(edit rng)
+  margin = rng.choice([0.0, 0.05, 0.3, 0.49]) else never
+  center = random_vector(edit rng, rng.choice([0.0, 1e3, 1e6]) else never)
+  reach = rng.choice([0.1, 3.0, 100.0]) else never
+  points = List.filled_by(rng.between(2, 12), _ => center + random_vector(edit rng, reach))
+  camera = before.framing(points, margin)
+  Setup { eye, lens, near, far, viewport, .. } = camera.setup
+  depths = points.map(point => camera.forward.dot(point - eye))
+  tolerance = 1e-13 * (center.length() + greatest(depths) + reach)
+
+  aspect = viewport.width / viewport.height
+  left = gap(camera, points, -camera.right, aspect * (1.0 - 2.0 * margin))
+  right = gap(camera, points, camera.right, aspect * (1.0 - 2.0 * margin))
+  top = gap(camera, points, camera.up, 1.0 - 2.0 * margin)
+  bottom = gap(camera, points, -camera.up, 1.0 - 2.0 * margin)
+  expect left.is_near(right, tolerance) and top.is_near(bottom, tolerance)
+  expect min(left, top) >= -tolerance
+
+  fills_view = min(left, top) <= tolerance
+  touches_near = least(depths).is_near(near, tolerance)
+  expect if lens is :parallel(_) { fills_view and touches_near } else { fills_view or touches_near }
+  expect far.is_near(max(before.setup.far, greatest(depths)), tolerance)
+}
+
+// How far the points could move along an axis, in world units, before one of them reached a margin.
+// `stretch` is the margin's distance from the middle, as a share of half the view's height.
+fn gap(camera: Camera, points: [Vector], axis: Vector, stretch: F64) -> F64 {
+  least(points.map(point => {
+    from_eye = point - camera.setup.eye
+    half_height = match camera.setup.lens {
+      :perspective(angle) => camera.forward.dot(from_eye) * (angle / 2.0).tan()
+      :parallel(height) => height / 2.0
+    }
+
+    half_height * stretch - axis.dot(from_eye)
+  }))
+}
+
+fn least(numbers: [F64]) -> F64 { numbers.min() else never }
+fn greatest(numbers: [F64]) -> F64 { numbers.max() else never }
 
 test "points of any size and at any distance can be framed with no margin" (seed: Int) {
   var rng = random.new(seed)
