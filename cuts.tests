@@ -31,3 +31,17 @@ test "a cut on a very long edge is exactly on the plane" {
   (left, right) = (camera.place(vec3(-1e30, 0.0, -4.0)), camera.place(vec3(3e30, 0.0, -4.0)))
   expect camera.cut(:left, left, right).place == camera.place(vec3(-4.0, 0.0, -4.0))
 }
+
+test "a cut on a very long edge is exactly on each of the four sides" {
+  camera = Camera(square_setup())
+  (side, outward) = each(
+    (Side.left, vec3(-1.0, 0.0, 0.0)),
+    (Side.right, vec3(1.0, 0.0, 0.0)),
+    (Side.top, vec3(0.0, 1.0, 0.0)),
+    (Side.bottom, vec3(0.0, -1.0, 0.0)),
+  )
+
+  middle = vec3(0.0, 0.0, -4.0)
+  (outside, inside) = (camera.place(middle + outward * 1e30), camera.place(middle - outward * 3e30))
+  expect camera.cut(side, outside, inside).place == camera.place(middle + outward * 4.0)
+}

@@ -70,6 +70,13 @@ test "what can't be framed is refused" {
   expect camera.framing([vec3(-1e100, 0.0, 0.0), vec3(1e100, 0.0, 0.0)]) fails :cannot_fit
 }
 
+test "a point is accepted up to 1e100, and a margin up to just under a half" {
+  camera = Camera(parallel_setup())
+  expect camera.framing([vec3(1e100, -1e100, 0.0)]) succeeds
+  expect camera.framing([vec3(0.0, 1e100.nextafter(F64.infinity()), 0.0)]) fails :bad_point(0)
+  expect camera.framing(flat_square(), 0.5.nextafter(0.0)) succeeds
+}
+
 test "framed points keep the margin, and the camera could come no closer" (seed: Int) {
   var rng = random.new(seed)
   before = random_camera(edit rng)

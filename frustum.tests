@@ -94,3 +94,60 @@ test "a viewport needs an area, and a shape that doesn't overflow" {
     viewport: Viewport { width, height },
   }) fails :bad_viewport
 }
+
+test "up is refused within 1e-12 radians of the direction's line, and accepted beyond that" {
+  (direction, across) = each(
+    (vec3(0.0, 0.0, -1.0), vec3(0.0, 1.0, 0.0)),
+    (vec3(1.0, 2.0, 2.0), vec3(2.0, 1.0, -2.0)),
+    (vec3(1.0, 1.0, 1.0), vec3(1.0, -1.0, 0.0) * 1.5.sqrt()),
+  )
+
+  // The two vectors are as long as each other and at right angles, so these factors are angles.
+  along = direction * each(1.0, -1.0)
+  length = each(1e-30, 1.0, 1e30)
+  setup = Setup { ..square_setup(), direction }
+  expect Camera(Setup { ..setup, up: (along + across * 0.99e-12) * length }) fails :bad_up
+
+  camera = Camera(Setup { ..setup, up: (along + across * 1.01e-12) * length })
+  expect (camera.up - across / across.length()).length() < 1e-3
+}
+
+test "each number of a setup is accepted up to 1e100, and no further" {
+  (limit, over) = (1e100, 1e100.nextafter(F64.infinity()))
+  good = parallel_setup()
+  axis = each(vec3(1.0, 0.0, 0.0), vec3(0.0, 1.0, 0.0), vec3(0.0, 0.0, 1.0)) * each(1.0, -1.0)
+  expect Camera(Setup { ..good, eye: axis * limit }) succeeds
+  expect Camera(Setup { ..good, eye: axis * over }) fails :bad_eye
+  expect Camera(Setup { ..good, far: limit }) succeeds
+  expect Camera(Setup { ..good, far: over }) fails :bad_depths
+  expect Camera(Setup { ..good, lens: :parallel(limit) }) succeeds
+  expect Camera(Setup { ..good, lens: :parallel(over) }) fails :bad_lens
+}
+
+test "each number of a viewport is accepted up to 1e100, and no further" {
+  largest = Viewport { x: -1e100, y: 1e100, width: 1e100, height: 1e100 }
+  expect Camera(Setup { ..square_setup(), viewport: largest }) succeeds
+
+  bad = each(1e100.nextafter(F64.infinity()), F64.nan())
+  viewport = each(
+    Viewport { ..largest, x: -bad },
+    Viewport { ..largest, y: bad },
+    Viewport { ..largest, width: bad },
+    Viewport { ..largest, height: bad },
+  )
+
+  expect Camera(Setup { ..square_setup(), viewport }) fails :bad_viewport
+}
+
+test "a view can be as small, as narrow or as wide as a lens allows" {
+  camera = Camera(Setup {
+    ..square_setup(),
+    lens: each(Lens.perspective(1e-50), Lens.perspective(pi.nextafter(0.0)), Lens.parallel(1e-50)),
+    near: 1e-200,
+    far: 2e-200,
+    viewport: Viewport { width: 1e-50, height: 2e-50 },
+  })
+
+  expect camera.project(vec3(0.0, 0.0, -1e-200))
+    == ScreenPoint { x: 0.5e-50, y: 1e-50, depth: 1e-200 }
+}

@@ -129,3 +129,12 @@ test "a polygon is kept when the camera and its vertices are at the limits" {
   expect clipped.any(vertex => vertex.position == positions[0])
   expect clipped.all(vertex => vertex.position.is_finite())
 }
+
+test "each coordinate of a vertex is accepted up to 1e100, and the first one beyond is named" {
+  camera = Camera(square_setup())
+  good = vec3(0.0, 0.0, -5.0)
+  axis = each(vec3(1.0, 0.0, 0.0), vec3(0.0, 1.0, 0.0), vec3(0.0, 0.0, 1.0)) * each(1.0, -1.0)
+  over = axis * 1e100.nextafter(F64.infinity())
+  expect clip_positions(camera, [good, good, axis * 1e100]) succeeds
+  expect clip_positions(camera, [good, good, good, over, over]) fails :bad_vertex(3)
+}

@@ -26,6 +26,19 @@ test "a position that isn't a number, or that overflows, is refused" {
   expect camera.unproject(ScreenPoint { x: 0.0, y: 0.0, depth: F64.nan() }) fails BadScreenPoint {}
 }
 
+test "a ray that's too slanted to measure is refused, though it has an origin" {
+  camera = Camera(square_setup())
+  expect camera.unproject(ScreenPoint { x: 1e200, y: 0.0, depth: 1.0 }) succeeds
+  expect camera.ray(1e200, 0.0) fails BadScreenPoint {}
+}
+
+test "unproject accepts a position and a depth that are out of view" {
+  depth = each(0.5, 1000.0, -3.0)
+  screen = ScreenPoint { x: 300.0, y: -200.0, depth }
+  expect Camera(square_setup()).unproject(screen) == vec3(2.0, 3.0, -1.0) * depth
+  expect Camera(parallel_setup()).unproject(screen) == vec3(20.0, 30.0, -depth)
+}
+
 test "a ray's direction doesn't depend on where the camera is" {
   distant = Camera(Setup { ..square_setup(), eye: vec3(1e15, 1e15, 1e15) })
   expect distant.ray(13.0, 57.0).direction == Camera(square_setup()).ray(13.0, 57.0).direction
