@@ -101,6 +101,22 @@ test "each vertex has the attributes and the screen point of its position" (seed
   }
 }
 
+test "blend is never asked to go more than halfway" (seed: Int) {
+  var rng = random.new(seed), calls = 0
+  while calls < 20 {
+    polygon = List.filled_by(5, _ => {
+      reach = rng.choice([5.0, 1e6, 1e18, max_magnitude]) else never
+      Vertex { position: random_vector(edit rng, reach), attributes: 0.0 }
+    })
+
+    _ = random_camera(edit rng).clip(polygon, (a, _, t) => {
+      expect 0.0 <= t <= 0.5
+      calls += 1
+      a
+    })
+  }
+}
+
 // Returns the vertices that lie on the edge from a to b, once a triangle is clipped. Their
 // attributes spell out every blend that led to them, so any difference shows.
 fn on_shared_edge(camera: Camera, triangle: [Vertex<Text>]) -> List<ScreenVertex<Text>>? {
