@@ -70,19 +70,6 @@ spec fn Camera.kept_around<T: Owned>(
     + (if after < done { 1 } else { 0 })
 }
 
-proof fn some_corner_is_inside<T: Owned>(
-  camera: Camera,
-  side: Side,
-  untrimmed: [Corner<T>],
-  corners: [Corner<T>],
-) {
-  require camera.keeps_edges(Int(side), untrimmed, corners)
-
-  claim if camera.enters_view(untrimmed) {
-    any corner in corners { camera.clearance(side, corner.place) > 0.0 }
-  }
-}
-
 // An edge that starts well inside the view keeps that end.
 proof fn inner_end_is_kept(camera: Camera, count: Int, edge: Edge) {
   require 0 <= count <= 6, camera.is_well_inside(edge.from), edge.to.has_no_nan()

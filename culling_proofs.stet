@@ -81,8 +81,6 @@ spec fn Camera.extreme_corner(self, end: End, axis: Vector, a: Vector, b: Vector
 
 proof fn miss_is_beyond_rounding(x: F64, limit: F64, size: F64) {
   claim if limit - x > 1e-14 * size.abs() { is_well_below(x, limit, size) }
-
-  prove not 32.0 * F64.epsilon() * size.abs() > 1e-14 * size.abs()
 }
 
 proof fn missed_side_excludes(camera: Camera, plane: Plane, a: Vector, b: Vector) {

@@ -55,7 +55,7 @@ pub fn Camera.clip<T: Owned + Copy>(
   // What's left of each edge depends only on its ends, and so is the same in a neighbor.
   claim if succeeds and not result.is_empty() { @shows_edges(polygon, result) }
 
-  // So do the positions and the attributes there.
+  // That goes for the positions and the attributes at its ends too.
   claim if succeeds and not result.is_empty() { @shows_segments(polygon, result, blend) }
 
   // A polygon isn't thrown away if one of its edges passes through the view,
@@ -85,7 +85,6 @@ pub fn Camera.clip<T: Owned + Copy>(
 
   corners = polygon.map(vertex => @corner(vertex))
   spec untrimmed = corners
-  prove @are_in_place(corners)
   trimmed = @trim_to_view(corners, blend)
   clipped = trimmed.map(corner => @finish(corner))
   proof trimmed_edges_are_shown(self, polygon, untrimmed, trimmed, clipped)
@@ -119,11 +118,16 @@ fn Camera.trim_to_view<T: Owned + Copy>(
     // No pass undoes an earlier one.
     invariant corners.size >= 3 and every corner in corners { @passes(done, corner.place) }
     invariant @keeps_edges(done, old corners, corners)
+
+    // What's left of each edge carries attributes that came from its own two ends alone.
     invariant @keeps_segments(done, old corners, corners, blend)
     invariant if has_no_nan(old corners) { has_no_nan(corners) }
-    invariant if @are_in_place(old corners) { @are_in_place(corners) }
 
-    proof some_corner_is_inside(self, side, old corners, corners)
+    // An edge that enters the view has an end past this plane, so `trim` leaves three corners.
+    prove if @enters_view(old corners) {
+      any corner in corners { @clearance(side, corner.place) > 0.0 }
+    }
+
     if not corners.all(corner => @clearance(side, corner.place) >= 0.0) {
       corners = @trim(side, corners, blend)
     }
