@@ -7,6 +7,8 @@
   the camera's direction and in world units, and not a depth buffer's value from 0 to 1.
 - **May framing change more than the camera's position?** It has to, or some sets of points could
   never be shown. It also pushes the far plane back, and sets a parallel camera's height.
+- **Must `sees` accept the position of a cut?** The spec doesn't say, and it needn't. A cut is on a
+  plane, so rounding often puts it just outside. It's never behind the eye.
 
 ## Rules that must always hold
 1. Nothing behind the camera is ever given a screen position, not even a cut that's been rounded.
@@ -30,5 +32,7 @@
 - `blend` is called from the end of the edge that's nearer the cut, so `t` is at most 0.5. It may be
   called for points that a later plane trims away.
 - `ray` and `unproject` accept positions outside the viewport.
-- Framing never pulls the far plane in. Points that are all in line with a parallel camera leave its
-  height as it was.
+- Framing centers the points, with as much room in the world on one side as on the other. It puts a
+  parallel camera's near plane at the nearest of them.
+- Framing never pulls the far plane in, and pushes it back only to the farthest point. Points that
+  are all in line with a parallel camera leave its height as it was.

@@ -65,8 +65,14 @@ demo/main.stet is a small viewer that prints a picture of a town. Build it with
 - Attributes can be of any type that can be copied and holds no borrows, so use Text and not Str.
   `blend(a, b, t)` returns those at the fraction `t` of the way from a to b. Neighbors get identical
   attributes at a cut if `blend` always gives the same answer for the same arguments.
+- A cut's `screen` is inside the view, so draw with that, and don't project its `position` again.
+  The position is worked out from the screen point, and rounding often leaves it just outside the
+  plane that it was cut at. Then `sees` and `project` refuse it, and it can be a little closer than
+  `near`. It's never behind the eye.
 - Numbers are F64s, and a camera's and a polygon's can be up to 1e100. A cut is accurate to about
-  14 digits of its polygon's or the view's size, so make a floor 1e6 wide and not 1e30.
+  14 digits of its polygon's or the view's size, so make a floor 1e6 wide and not 1e30. Its
+  position also loses digits if the eye is far from the origin, or the viewport is far from the
+  screen's corner for its size.
 - On one core, a million points take about 4 ms, a million boxes 10 ms, and a million triangles
   35 ms, or 300 ms if most of them have to be trimmed.
 
@@ -76,30 +82,57 @@ These hold for the F64 arithmetic that really runs, with all of its rounding. "V
 `sees` says, and "behind" means a negative depth along `camera.forward`.
 
 - **Nothing behind the camera gets a screen position.** `project` answers for exactly the visible
-  points, and never for one behind. Every vertex from `clip` has a depth between `near` and `far`,
-  which are never negative, and a polygon wholly behind comes back empty.
+  points, and never for one that's behind or isn't finite. Every vertex from `clip` has a screen
+  depth between `near` and `far`, which are never negative, and a `position` that isn't behind. A
+  polygon wholly behind comes back empty.
 - **A box with any visible point is never `:outside`,** and every point of an `:inside` box is
   visible.
+- **Boxes aren't just called `:partial`.** One is `:outside` if its eight corners all miss the same
+  plane by more than 1e-14 of the numbers that go into measuring them. It's `:inside` if they're all
+  visible, and measuring them doesn't overflow. One with a corner that isn't finite is `:partial`.
 - **A polygon whose vertices are all visible comes back unchanged,** with the screen points that
   `project` gives.
-- **Polygons that share an edge get identical cut points on it.** Unless a polygon is rejected
-  whole, what's left of each edge ends at screen points that depend only on that edge's two
-  vertices, whichever way it runs.
-- `clip` fails only for fewer than three vertices or a coordinate out of range, and framing leaves
-  the direction, up, the near plane and the viewport alone.
+- **A polygon isn't thrown away** if one of its vertices is in view and on none of the planes, or
+  one of its edges passes through the view. It comes back with at least three vertices, and with
+  the visible part of each of its edges.
+- **Polygons that share an edge get identical cut points on it.** If the edge passes through the
+  view, both come back with the same two vertices for it, whichever way it runs in each. Their
+  screen points, positions and attributes are all identical. For an edge that lies in one of the
+  planes, that's so unless one of the polygons comes back empty.
+- `clip` fails only for fewer than three vertices or a coordinate out of range.
+- Framing leaves the direction, up, the near plane, the viewport, the kind of lens and a field of
+  view alone, and never pulls the far plane in.
 
-The proofs about `clip` are checked for attributes of F64 and of Text.
+### Where the proofs stop
+
+- An edge "passes through the view" if, when it's cut by itself with `clip`'s own arithmetic, some
+  of it is left strictly inside each plane in turn, and its ends don't both miss or touch one plane.
+  That the cuts are in the right places is only tested.
+- That a polygon isn't thrown away is proved provided that measuring its vertices gives no NaN. The
+  limit of 1e100 is there to ensure that, but the prover can't follow numbers so large.
+- Nothing is proved about keeping a polygon that crosses the view with none of its edges, such as a
+  wall that fills the screen, or about the vertices that lie between one edge and the next.
+- Identical positions and attributes are proved for a `blend` that edits nothing and uses no ports.
+- The proofs about `clip` are checked for attributes of Int, F64 and Text, and the one that compares
+  two neighbors for Int alone.
 
 ## What's checked on every call
 
-`framing` tests that its new camera sees every point, and fails if it can't make one that does.
+- `framing` tests that its new camera sees every point, and fails if it can't make one that does.
+- `clip` tests that each cut's position isn't behind the eye, which is what that proof rests on. One
+  that is gets moved forward by its rounding error, or to the eye if that isn't enough. That the
+  move is tiny is only tested.
 
 ## What's only tested
 
-- That the planes and screen positions are those that the setup describes. They're compared with
-  another library's projection matrices.
-- That `clip` keeps all of the visible part and no more, in the same winding, and that its cuts have
-  the right positions and attributes, identical between neighbors.
-- That boxes which are plainly in or out are called so, and not just `:partial`.
+- That the axes, planes and screen positions are those that the setup describes. They're compared
+  with another library's projection matrices.
+- Which setups are refused, and that measuring a vertex can't overflow, at the limits of 1e100.
+- That `clip` keeps all of the visible part and no more, in the same winding. That's tried on
+  convex, concave and self-crossing polygons of 3 to 300 vertices, and on closed meshes.
+- That cuts have the right attributes, screen points within the viewport, and positions that are
+  within rounding of the right place.
+- That a box which touches the view in exact geometry isn't culled by the planes' rounding.
 - That rays and `unproject` undo `project`.
-- That framing succeeds, keeps its margin and fits tightly.
+- That framing succeeds, keeps its margin, centers the points, fits tightly, and moves the far
+  plane no more than it has to.
