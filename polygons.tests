@@ -96,6 +96,27 @@ test "a concave polygon's pieces are joined along the edge of the view" {
   expect clipped.map(v => v.screen.x) == [150.0, 200.0, 200.0, 150.0, 200.0, 200.0]
 }
 
+fn on_floor(plan: [(F64, F64)]) -> List<Vector> { plan.map(((x, depth)) => vec3(x, -20.0, -depth)) }
+
+test "a concave polygon that goes around the view is rejected" {
+  camera = Camera(square_setup())
+
+  // A road that passes on either side of the view, and turns beyond the far plane.
+  inner = [(-120.0, 50.0), (-120.0, 120.0), (120.0, 120.0), (120.0, 50.0)]
+  outer = [(130.0, 50.0), (130.0, 130.0), (-130.0, 130.0), (-130.0, 50.0)]
+  expect pixels(clip_positions(camera, on_floor(inner[..] + outer))) == []
+
+  dart = [(0.0, 30.0), (40.0, 0.0), (0.0, -30.0), (25.0, 0.0)].map(((x, y)) => vec3(x, y, -10.0))
+  expect pixels(clip_positions(camera, dart)) == []
+}
+
+test "an arm of a polygon that's out of view adds nothing to its outline" {
+  inner = [(-20.0, 50.0), (-20.0, 120.0), (120.0, 120.0), (120.0, 50.0)]
+  outer = [(130.0, 50.0), (130.0, 130.0), (-30.0, 130.0), (-30.0, 50.0)]
+  expect pixels(clip_positions(Camera(square_setup()), on_floor(inner[..] + outer)))
+    == [(60.0, 140.0), (80.0, 120.0), (70.0, 120.0), (40.0, 140.0)]
+}
+
 test "what isn't a polygon is refused" {
   camera = Camera(square_setup())
   good = vec3(0.0, 0.0, -5.0)
