@@ -84,6 +84,87 @@ test "what's left of a polygon of any shape and size is its visible part" {
   }
 }
 
+// Goes from a point along a path that stays out of view, and comes back to it by another.
+fn arm(root: Vector, there: [Vector], back: [Vector]) -> List<Vector> {
+  [root] + there + back.reversed() + [root]
+}
+
+fn is_same_outline(a: [ScreenVertex<Vector>], b: [ScreenVertex<Vector>]) -> Bool {
+  a.size == b.size
+    and (a.is_empty() or any start in 0..b.size {
+      every i, vertex in a {
+        other = b[(start + i) % b.size]
+        (vertex.position - other.position).length() <= 1e-6
+          and (vertex.attributes - other.attributes).length() <= 1e-6
+      }
+    })
+}
+
+// No view here is over 500 across, and no arm comes within 1,500 of it. They wind around it either
+// way, often more than once.
+test "arms that are out of view don't change what's left of a triangle" (seed: Int) {
+  var rng = random.new(seed)
+  camera = random_camera(edit rng)
+  center = random_vector(edit rng, 3.0)
+  u = random_vector(edit rng, 1.0).normalize() else return
+  v = u.cross(random_vector(edit rng, 1.0)).normalize() else return
+
+  var triangle = List<Vector>(), polygon = List<Vector>()
+  for _ in 0..3 {
+    var angle = rng.float() * tau
+    is_far = rng.chance(0.7)
+    root = center + (u * angle.cos() + v * angle.sin()) * if is_far { 2000.0 } else { 3.0 }
+    headings = List.filled_by(rng.between(1, 30), _ => {
+      angle += between(edit rng, -0.5, 1.0)
+      u * angle.cos() + v * angle.sin()
+    })
+
+    triangle.push(root)
+    there = headings.map(heading => center + heading * 2000.0)
+    back = headings.map(heading => center + heading * 2100.0)
+    polygon += if is_far { arm(root, there, back) } else { [root] }
+  }
+
+  if rng.chance(0.5) {
+    triangle.reverse()
+    polygon.reverse()
+  }
+
+  expect is_same_outline(clip_positions(camera, polygon), clip_positions(camera, triangle))
+}
+
+// The 24 points of a square ring that goes around the view, and has points on each side's plane.
+fn ring_point(step: Int) -> Vector {
+  along = F64(step.floor_mod(6)) * 5.0 - 15.0
+  (x, y) = [(along, -15.0), (15.0, along), (-along, 15.0), (-15.0, -along)][step.floor_mod(24) / 6]
+  vec3(x, y, -10.0)
+}
+
+test "arms that are out of view add no vertex outside a triangle when there are ties" (seed: Int) {
+  var rng = random.new(seed)
+  camera = Camera(if rng.chance(0.5) { square_setup() } else { parallel_setup() })
+  for _ in 0..20 {
+    step = rng.below(24)
+    way = rng.choice([1, -1]) else never
+    path = List.filled_by(rng.between(1, 40), i => ring_point(step + way * (i + 1)))
+    [a, b] = List.filled_by(2, _ => {
+      vec3(F64(rng.between(-4, 4)) * 5.0, F64(rng.between(-4, 4)) * 5.0, -10.0)
+    }) else never
+
+    c = ring_point(step)
+    turn = (b - a).cross(c - a).z
+    if turn == 0.0 { continue }
+
+    clipped = clip_positions(camera, [a, b] + arm(c, path, path))
+    expect screen_area(clipped).is_near(screen_area(clip_positions(camera, [a, b, c])), 1e-6)
+    for vertex in clipped {
+      for (from, to) in [(a, b), (b, c), (c, a)] {
+        expect (to - from).cross(vertex.position - from).z / turn >= -1e-9
+      }
+    }
+  }
+}
+
 test "a polygon that only just reaches into the view keeps that sliver" {
   camera = Camera(each(square_setup(), parallel_setup()))
   tip = vec3(10.0 - 1e-12, 0.0, -10.0)
