@@ -26,9 +26,12 @@
 - `project` and `sees` treat a point that isn't finite as out of view. `classify` calls a box with
   such a corner `:partial`. `clip`, `framing`, `ray` and `unproject` fail on such a number.
 - A box is only `:outside` if it misses a plane by more than rounding could explain.
-- `clip` refuses fewer than three vertices, and returns nothing if trimming leaves fewer than three,
-  as when a polygon only touches the view.
-- A concave polygon that's cut into pieces comes back as one outline, joined along the view's edge.
+- `clip` refuses fewer than three vertices. A polygon that only touches the view comes back empty,
+  or as an outline with no area.
+- A concave polygon that's cut into pieces comes back as one outline, joined along the planes that
+  cut it. An arm of it that never enters the view adds nothing to the outline.
+- A polygon that isn't flat keeps its visible edges, but the outline between them is only one of
+  the ways to close it, and can change as the camera moves.
 - `blend` is called from the end of the edge that's nearer the cut, so `t` is at most 0.5. It may be
   called for points that a later plane trims away.
 - `ray` and `unproject` accept positions outside the viewport.

@@ -129,7 +129,8 @@ These hold for the F64 arithmetic that really runs, with all of its rounding. "V
   with another library's projection matrices.
 - Which setups are refused, and that measuring a vertex can't overflow, at the limits of 1e100.
 - That `clip` keeps all of the visible part and no more, in the same winding. That's tried on
-  convex, concave and self-crossing polygons of 3 to 300 vertices, and on closed meshes.
+  convex, concave and self-crossing polygons of 3 to 300 vertices, on closed meshes, and on polygons
+  whose arms go around the view.
 - That cuts have the right attributes, screen points within the viewport, and positions that are
   within rounding of the right place.
 - That a box which touches the view in exact geometry isn't culled by the planes' rounding.

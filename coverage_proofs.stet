@@ -70,6 +70,33 @@ spec fn Camera.kept_around<T: Owned>(
     + (if after < done { 1 } else { 0 })
 }
 
+// One edge leaves at least as many corners as `kept_around` counts for it.
+proof fn edge_adds_its_share<T: Owned>(
+  camera: Camera,
+  side: Side,
+  corners: [Corner<T>],
+  i: Int,
+  added: Int,
+) {
+  require 0 <= i < corners.size
+  require added
+    == (if camera.clearance(side, corners[i].place) >= 0.0 { 1 } else { 0 })
+      + (if camera.crosses(side, corners[i].place, corners[following(i, corners.size)].place) {
+        1
+      } else {
+        0
+      })
+
+  claim if has_no_nan(corners) and corners.size >= 3 {
+    every j in 0..corners.size {
+      if camera.clearance(side, corners[j].place) > 0.0 {
+        camera.kept_around(side, corners, j, i + 1)
+          <= camera.kept_around(side, corners, j, i) + added
+      }
+    }
+  }
+}
+
 // An edge that starts well inside the view keeps that end.
 proof fn inner_end_is_kept(camera: Camera, count: Int, edge: Edge) {
   require 0 <= count <= 6, camera.is_well_inside(edge.from), edge.to.has_no_nan()

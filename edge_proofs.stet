@@ -80,14 +80,19 @@ spec fn edge_at<T: Owned>(corners: [Corner<T>], i: Int) -> Edge {
   Edge { from: corners[i].place, to: corners[following(i, corners.size)].place }
 }
 
+// Whether an outline has this edge, and not just a seam in the same place.
 spec fn has_edge<T: Owned>(corners: [Corner<T>], edge: Edge) -> Bool {
-  any i in 0..corners.size { identical(edge_at(corners, i), edge) }
+  any i in 0..corners.size {
+    corners[i].seam is none and identical(edge_at(corners, i), edge)
+  }
 }
 
 // The same, but without the edge from the last corner back to the first.
 spec fn has_inner_edge<T: Owned>(corners: [Corner<T>], edge: Edge) -> Bool {
   any i in 1..corners.size {
-    identical(corners[i - 1].place, edge.from) and identical(corners[i].place, edge.to)
+    corners[i - 1].seam is none
+      and identical(corners[i - 1].place, edge.from)
+      and identical(corners[i].place, edge.to)
   }
 }
 
@@ -109,7 +114,9 @@ spec fn Camera.trims_edges<T: Owned>(
   after: [Corner<T>],
 ) -> Bool {
   every i in 0..before.size {
-    if @trimmed_edge(side, edge_at(before, i)) is some(rest) { has_edge(after, rest) }
+    if before[i].seam is none and @trimmed_edge(side, edge_at(before, i)) is some(rest) {
+      has_edge(after, rest)
+    }
   }
 }
 

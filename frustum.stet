@@ -15,9 +15,11 @@ part box_proofs
 part culling_proofs
 part cuts
 part polygons
+part spurs
 part edge_proofs
 part vertex_proofs
 part coverage_proofs
+part spur_proofs
 part framing
 
 import math { pi }

@@ -105,7 +105,7 @@ fn Camera.trim_to_view<T: Owned + Copy>(
   take corners: List<Corner<T>>,
   blend: fn(T, T, F64) -> T,
 ) -> List<Corner<T>> {
-  proved require corners.size >= 3
+  proved require corners.size >= 3 and every corner in corners { corner.seam is none }
 
   claim result.size == 0 or result.size >= 3
   claim every corner in result { @contains(corner.place) }
@@ -136,7 +136,13 @@ fn Camera.trim_to_view<T: Owned + Copy>(
     if corners.size < 3 { return [] }
   }
 
-  corners
+  // Few polygons have a spur, and looking for one is cheaper than making another list.
+  if not has_spur(corners) { return corners }
+
+  outline = without_spurs(corners)
+  proof edges_outlast_spurs(self, old corners, corners, outline)
+  proof segments_outlast_spurs(self, old corners, corners, outline, blend)
+  outline
 }
 
 fn Camera.is_outside_one_plane<T: Owned>(self, polygon: [Vertex<T>]) -> Bool {
@@ -146,7 +152,14 @@ fn Camera.is_outside_one_plane<T: Owned>(self, polygon: [Vertex<T>]) -> Bool {
 }
 
 // A vertex while its polygon is being trimmed. Only the user's own vertices have a position.
-data Corner<T: Owned> { place: Place, position: Vector?, attributes: T }
+data Corner<T: Owned> {
+  place: Place,
+  position: Vector?,
+  attributes: T,
+  // The plane that the outline follows to the next corner, or none if it follows the polygon's
+  // edge.
+  seam: Side? = none,
+}
 
 // Whether a corner that has a position has that position's place.
 spec fn Camera.is_in_place<T: Owned>(self, corner: Corner<T>) -> Bool {
@@ -191,13 +204,15 @@ fn Camera.trim<T: Owned + Copy>(
   kept.reserve(corners.size + 1)
   for i, corner in corners {
     invariant if i > 0 and @clearance(side, corners[0].place) >= 0.0 {
-      kept.size > 0 and identical(kept[0], corners[0])
+      kept.size > 0 and identical(kept[0].bare(), corners[0].bare())
     }
 
     invariant every j in 0..i {
-      if @trimmed_edge(side, edge_at(corners, j)) is some(rest) {
+      if corners[j].seam is none and @trimmed_edge(side, edge_at(corners, j)) is some(rest) {
         if j == i - 1 and @clearance(side, edge_at(corners, j).to) >= 0.0 {
-          kept.size > 0 and identical(kept[kept.size - 1].place, rest.from)
+          kept.size > 0
+            and kept[kept.size - 1].seam is none
+            and identical(kept[kept.size - 1].place, rest.from)
         } else {
           has_inner_edge(kept, rest)
         }
@@ -205,7 +220,8 @@ fn Camera.trim<T: Owned + Copy>(
     }
 
     invariant every j in 0..i {
-      if @trimmed_segment(side, segment_at(corners, j), blend) is some(rest) {
+      if corners[j].seam is none
+          and @trimmed_segment(side, segment_at(corners, j), blend) is some(rest) {
         if j == i - 1 and @clearance(side, segment_at(corners, j).to.place) >= 0.0 {
           kept.size > 0 and identical(kept[kept.size - 1], rest.from)
         } else {
@@ -224,10 +240,20 @@ fn Camera.trim<T: Owned + Copy>(
     }
 
     next = corners[following(i, corners.size)]
-    if @clearance(side, corner.place) >= 0.0 { kept.push(corner) }
-    if @crosses(side, corner.place, next.place) {
-      kept.push(@cut_corner(side, corner, next, blend))
+    spec size_before = kept.size
+    is_cut = @crosses(side, corner.place, next.place)
+
+    // If the next corner is outside, a seam starts at the last one that this edge leaves.
+    seam = if @clearance(side, next.place) >= 0.0 { corner.seam } else { some(side) }
+    if @clearance(side, corner.place) >= 0.0 {
+      kept.push(Corner { ..corner, seam: if is_cut { corner.seam } else { seam } })
     }
+
+    if is_cut {
+      kept.push(Corner { ..@cut_corner(side, corner, next, blend), seam })
+    }
+
+    proof edge_adds_its_share(self, side, corners, i, kept.size - size_before)
   }
 
   kept

@@ -117,6 +117,21 @@ test "an arm of a polygon that's out of view adds nothing to its outline" {
     == [(60.0, 140.0), (80.0, 120.0), (70.0, 120.0), (40.0, 140.0)]
 }
 
+test "a concave polygon that touches the view with one edge comes back as just that edge" {
+  inner = [(10.0, 0.0), (10.0, 5.0), (15.0, 5.0), (15.0, 15.0), (0.0, 15.0)]
+  outer = [(0.0, 20.0), (20.0, 20.0), (20.0, 0.0)]
+  positions = (inner[..] + outer).map(((x, y)) => vec3(x, y, -5.0))
+  expect pixels(clip_positions(Camera(parallel_setup()), positions))
+    == [(200.0, 100.0), (200.0, 50.0), (200.0, 50.0)]
+}
+
+test "a polygon that lies in the near or the far plane is trimmed like any other" {
+  z = each(0.0, -100.0)
+  wall = [vec3(-50.0, -50.0, z), vec3(50.0, -50.0, z), vec3(0.0, 50.0, z)]
+  expect pixels(clip_positions(Camera(parallel_setup()), wall)).sorted()
+    == [(0.0, 0.0), (0.0, 200.0), (200.0, 0.0), (200.0, 200.0)]
+}
+
 test "what isn't a polygon is refused" {
   camera = Camera(square_setup())
   good = vec3(0.0, 0.0, -5.0)

@@ -171,20 +171,27 @@ proof fn visible_segment_is_whole<T: Owned + Copy>(
   if count > 0 { visible_segment_is_whole(camera, count - 1, segment, blend) }
 }
 
+// A corner without its seam, which depends on the rest of its polygon.
+spec fn Corner.bare<T: Owned + Copy>(self) -> Corner<T> { Corner { ..self, seam: none } }
+
 spec fn segment_at<T: Owned + Copy>(corners: [Corner<T>], i: Int) -> Segment<T> {
   require 0 <= i < corners.size
 
-  Segment { from: corners[i], to: corners[following(i, corners.size)] }
+  Segment { from: corners[i].bare(), to: corners[following(i, corners.size)].bare() }
 }
 
 spec fn has_segment<T: Owned + Copy>(corners: [Corner<T>], segment: Segment<T>) -> Bool {
-  any i in 0..corners.size { identical(segment_at(corners, i), segment) }
+  any i in 0..corners.size {
+    corners[i].seam is none and identical(segment_at(corners, i), segment)
+  }
 }
 
 // The same, but without the segment from the last corner back to the first.
-spec fn has_inner_segment<T: Owned>(corners: [Corner<T>], segment: Segment<T>) -> Bool {
+spec fn has_inner_segment<T: Owned + Copy>(corners: [Corner<T>], segment: Segment<T>) -> Bool {
   any i in 1..corners.size {
-    identical(corners[i - 1], segment.from) and identical(corners[i], segment.to)
+    corners[i - 1].seam is none
+      and identical(corners[i - 1], segment.from)
+      and identical(corners[i].bare(), segment.to)
   }
 }
 
@@ -197,7 +204,8 @@ spec fn Camera.trims_segments<T: Owned + Copy>(
   blend: fn(T, T, F64) -> T,
 ) -> Bool {
   every i in 0..before.size {
-    if @trimmed_segment(side, segment_at(before, i), blend) is some(rest) {
+    if before[i].seam is none
+        and @trimmed_segment(side, segment_at(before, i), blend) is some(rest) {
       has_segment(after, rest)
     }
   }
