@@ -38,6 +38,20 @@ test "a parallel camera's far plane goes back no more than it has to" {
   expect camera.setup.eye == vec3(2.0, 0.0, 2.0) and camera.setup.far == 502.0
 }
 
+// The first sheet ends up at the near plane, and the second at the far one.
+test "every tile of a sheet is in view once its corners are framed from straight in front" {
+  (lens, direction, across, upward) = each(
+    (Lens.parallel(1.0), vec3(-1.0, 0.0, -1.0), vec3(1.0, 0.0, -1.0), vec3(0.0, 1.0, 0.0)),
+    (Lens.perspective(1.0), vec3(3.0, 0.0, 4.0), vec3(4.0, 0.0, -3.0), vec3(0.0, 5.0, 0.0)),
+  )
+
+  corners = [Vector.zero(), across * 10.0, (across + upward) * 10.0, upward * 10.0]
+  camera =
+    Camera(Setup { ..square_setup(), direction, lens, near: 0.1, far: 10.0 }).framing(corners)
+  grid = List.filled_by(11 * 11, i => across * F64(i % 11) + upward * F64(i / 11))
+  expect grid.count(point => not camera.sees(point)) == 0
+}
+
 test "a parallel camera zooms in on a scene that's tiny, or that's thin for its depth" {
   (height, depth) = each((1e-200, 0.0), (1e-9, 0.0), (1e-9, 50.0))
   points = [vec3(0.0, 0.0, 0.0), vec3(0.0, height, -depth)]
