@@ -161,6 +161,36 @@ fn gap(camera: Camera, points: [Vector], axis: Vector, stretch: F64) -> F64 {
 fn least(numbers: [F64]) -> F64 { numbers.min() else never }
 fn greatest(numbers: [F64]) -> F64 { numbers.max() else never }
 
+// A scene with no thickness faces the camera, and so is all as near and as far as any of it.
+test "what lies between framed points is in view, and in front of the rays' origins" (seed: Int) {
+  var rng = random.new(seed)
+  before = random_camera(edit rng)
+  center = random_vector(edit rng, rng.choice([0.0, 1e3, 1e9]) else never)
+  reach = rng.choice([0.1, 3.0, 1e3, 1e9]) else never
+  thickness = rng.choice([0.0, 0.0, 1e-15, 1.0]) else never
+  points = List.filled_by(rng.between(2, 8), _ => {
+    v = random_vector(edit rng, reach)
+    center + (before.right * v.x + before.up * v.y + before.forward * (v.z * thickness))
+  })
+
+  camera = before.framing(points)
+  for _ in 0..50 {
+    [a, b, c] = List.filled_by(3, _ => rng.choice(points) else never) else never
+    point = a.mix(b, rng.float()).mix(c, rng.float())
+    screen = camera.project(point) else panic("a point between framed ones is out of view")
+    ray = camera.ray(screen.x, screen.y)
+    expect camera.forward.dot(point - ray.origin) > 0.0
+  }
+}
+
+test "points in line with a parallel camera leave its height alone, wherever they are" (seed: Int) {
+  var rng = random.new(seed)
+  before = Camera(Setup { ..random_camera(edit rng).setup, lens: :parallel(3.0) })
+  start = random_vector(edit rng, rng.choice([0.0, 1e3, 1e9]) else never)
+  points = List.filled_by(rng.between(1, 5), i => start + before.setup.direction * F64(i))
+  expect before.framing(points).setup.lens == :parallel(3.0)
+}
+
 test "points of any size and at any distance can be framed with no margin" (seed: Int) {
   var rng = random.new(seed)
   setup = random_camera(edit rng).setup
