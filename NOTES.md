@@ -18,7 +18,8 @@
 5. What comes back from clipping is the visible part of the polygon, with the data that belongs at
    each vertex.
 6. The ray through a point's screen position passes through that point.
-7. After I frame some points, I can see all of them.
+7. After I frame some points, I can see all of them. With a margin, I can see all that lies between
+   them too.
 
 ## Other rules that a user would notice
 - `near` must be over 0 for a perspective lens. It may be 0 for a parallel one, but never negative.
@@ -36,6 +37,6 @@
   called for points that a later plane trims away.
 - `ray` and `unproject` accept positions outside the viewport.
 - Framing centers the points, with as much room in the world on one side as on the other. It puts a
-  parallel camera's near plane at the nearest of them.
-- Framing never pulls the far plane in, and pushes it back only to the farthest point. Points that
-  are all in line with a parallel camera leave its height as it was.
+  parallel camera's near plane just before the nearest of them.
+- Framing never pulls the far plane in, and pushes it back only to just beyond the farthest point.
+  Points that are all in line with a parallel camera leave its height as it was.

@@ -135,5 +135,5 @@ These hold for the F64 arithmetic that really runs, with all of its rounding. "V
   within rounding of the right place.
 - That a box which touches the view in exact geometry isn't culled by the planes' rounding.
 - That rays and `unproject` undo `project`.
-- That framing succeeds, keeps its margin, centers the points, fits tightly, and moves the far
-  plane no more than it has to.
+- That framing succeeds, keeps its margin, centers the points, fits tightly, shows what lies between
+  the points, and moves the far plane no more than it has to.

@@ -62,7 +62,7 @@ pub fn Camera.framing(self, points: [Vector], margin: F64 = 0.05) -> Camera fail
 // By the last of these, the slack has grown from one rounding error to more than the whole scene.
 const max_attempts = 64
 
-// The tightest view of some points. `depth` is that of the farthest one.
+// The tightest view of some points. `depth` is just beyond the farthest one.
 data Fit { eye: Vector, lens: Lens, depth: F64, rounding_error: F64 }
 
 const at_anchor = Range { low: 0.0, high: 0.0 }
@@ -78,13 +78,14 @@ fn Camera.fit(self, points: [Vector], fill: F64) -> Fit {
 
   // Each plane slides in until it touches a point. These say where they then cross the anchor's
   // axes.
-  var xs = at_anchor, ys = at_anchor, depths = at_anchor
+  var xs = at_anchor, ys = at_anchor, depths = at_anchor, reach = 0.0
   for point in points {
     offset = point - anchor
     depth = @forward.dot(offset)
     xs.cover(@right.dot(offset), depth * x_slope)
     ys.cover(@up.dot(offset), depth * y_slope)
     depths.cover(depth, 0.0)
+    reach = max(reach, offset.max_abs_component())
   }
 
   // Opposite sides of a perspective view meet at the eye.
@@ -93,8 +94,13 @@ fn Camera.fit(self, points: [Vector], fill: F64) -> Fit {
     setback = max(setback, max(xs.half_size() / x_slope, ys.half_size() / y_slope))
   }
 
+  // If the near or the far plane went right through a surface that faces the camera, rounding would
+  // hide patches of it. So they keep clear by more than a depth's rounding error.
+  room = 16.0 * F64.epsilon() * (anchor.max_abs_component() + reach + setback)
+  setback = max(setback, @setup.near - depths.low + room)
+
   eye = anchor + (@right * xs.middle() + @up * ys.middle() - @forward * setback)
-  depth = setback + depths.high
+  depth = setback + depths.high + room
   rounding_error =
     F64.epsilon() * (eye.max_abs_component() + depth + xs.half_size() + ys.half_size())
   Fit { eye, lens: @lens_for(xs, ys, fill, rounding_error), depth, rounding_error }

@@ -5,6 +5,9 @@ fn flat_square() -> List<Vector> {
   [vec3(10.0, 20.0, 7.0), vec3(18.0, 20.0, 7.0), vec3(18.0, 28.0, 7.0), vec3(10.0, 28.0, 7.0)]
 }
 
+// Whether x is past a limit, by no more than the room that's left for rounding in these scenes.
+fn is_just_over(x: F64, limit: F64) -> Bool { limit < x < limit + 1e-11 }
+
 test "a perspective camera backs off until the points fill the view" {
   camera = Camera(square_setup())
   expect camera.framing(flat_square(), 0.0).setup
@@ -14,8 +17,10 @@ test "a perspective camera backs off until the points fill the view" {
 
 test "a parallel camera gets the height that it needs" {
   camera = Camera(parallel_setup())
-  expect camera.framing(flat_square(), 0.25).setup
-    == Setup { ..camera.setup, eye: vec3(14.0, 24.0, 7.0), lens: :parallel(16.0) }
+  framed = camera.framing(flat_square(), 0.25).setup
+  expect framed
+    == Setup { ..camera.setup, eye: vec3(14.0, 24.0, framed.eye.z), lens: :parallel(16.0) }
+  expect is_just_over(framed.eye.z, 7.0)
 
   tall = Camera(Setup { ..camera.setup, viewport: Viewport { width: 100.0, height: 400.0 } })
   expect tall.framing(flat_square(), 0.0).setup.lens == :parallel(32.0)
@@ -29,13 +34,17 @@ test "the margin is a twentieth of the viewport unless it's set" {
 
 test "the far plane goes back to take in a deep scene" {
   camera = Camera(square_setup()).framing([vec3(0.0, 0.0, 0.0), vec3(0.0, 0.0, -500.0)])
-  expect camera.setup.eye == vec3(0.0, 0.0, 1.0) and camera.setup.far == 501.0
+  Setup { eye, far, .. } = camera.setup
+  expect eye.x == 0.0 and eye.y == 0.0
+  expect is_just_over(eye.z, 1.0) and is_just_over(far, eye.z + 500.0)
 }
 
 test "a parallel camera's far plane goes back no more than it has to" {
   camera = Camera(Setup { ..parallel_setup(), near: 2.0 })
     .framing([vec3(0.0, 0.0, 0.0), vec3(4.0, 0.0, -500.0)])
-  expect camera.setup.eye == vec3(2.0, 0.0, 2.0) and camera.setup.far == 502.0
+  Setup { eye, far, .. } = camera.setup
+  expect eye.x == 2.0 and eye.y == 0.0
+  expect is_just_over(eye.z, 2.0) and is_just_over(far, eye.z + 500.0)
 }
 
 // The first sheet ends up at the near plane, and the second at the far one.
