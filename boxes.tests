@@ -49,6 +49,12 @@ test "rounding doesn't hide a box that touches a plane in exact geometry" {
   expect camera.classify(on_plane, on_plane) != :outside
 }
 
+test "a box that touches a plane isn't culled when up is close to the direction" {
+  direction = vec3(2.0, 3.0, 6.0)
+  camera = Camera(Setup { ..square_setup(), direction, up: direction * 1e3 + vec3(3.0, -6.0, 2.0) })
+  expect camera.classify(vec3(-7.0, 7.0, 7.0), vec3(-7.0, 7.0, 7.0)) != :outside
+}
+
 test "a box that's endless or isn't a number is partial" {
   camera = Camera(each(square_setup(), parallel_setup()))
   expect camera.classify_cube(vec3(0.0, 0.0, 0.0), each(F64.infinity(), F64.max_value()))
