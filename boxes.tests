@@ -55,6 +55,39 @@ test "a box that touches a plane isn't culled when up is close to the direction"
   expect camera.classify(vec3(-7.0, 7.0, 7.0), vec3(-7.0, 7.0, 7.0)) != :outside
 }
 
+// These axes have whole coordinates, and are exactly as long as each other and at right angles. So
+// the planes pass exactly through whole points, however far up leans toward the direction.
+test "no camera culls a box that touches its view in exact geometry" (seed: Int) {
+  var rng = random.new(seed)
+  [w, x, y, z] = List.filled_by(4, _ => F64(rng.between(-9, 9))) else never
+  length = w * w + x * x + y * y + z * z
+  if length == 0.0 { return }
+
+  direction = vec3(w * w + x * x - y * y - z * z, 2.0 * (x * y + w * z), 2.0 * (x * z - w * y))
+  up = vec3(2.0 * (x * y - w * z), w * w - x * x + y * y - z * z, 2.0 * (y * z + w * x))
+  right = direction.cross(up) / length
+  lean = (rng.choice([0.0, 1.0, 1e3, 1e6, 1e11]) else never) * (rng.choice([1.0, -1.0]) else never)
+  camera = Camera(Setup {
+    ..square_setup(),
+    direction,
+    up: up + direction * lean,
+    lens: if rng.chance(0.5) { square_setup().lens } else { :parallel(20.0 * length) },
+    near: length,
+    far: 20.0 * length,
+  })
+
+  for _ in 0..20 {
+    depth = F64(rng.choice([1, 20, rng.between(1, 20)]) else never)
+    half = if camera.setup.lens is :parallel(_) { 10 } else { depth.to_int() else never }
+    [across, upward] = List.filled_by(
+      2,
+      _ => F64(rng.choice([-half, half, rng.between(-half, half)]) else never),
+    ) else never
+    point = direction * depth + right * across + up * upward
+    expect camera.classify(point, point) != :outside
+  }
+}
+
 test "a box that's endless or isn't a number is partial" {
   camera = Camera(each(square_setup(), parallel_setup()))
   expect camera.classify_cube(vec3(0.0, 0.0, 0.0), each(F64.infinity(), F64.max_value()))
