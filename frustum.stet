@@ -103,7 +103,8 @@ pub fn Camera.new(setup: Setup) -> Camera fails SetupError {
   if not has_valid_depths(setup) { fail :bad_depths }
 
   forward = unit(setup.direction) else fail :bad_direction
-  up = upright(setup.up, forward) else fail :bad_up
+  across = sideways(setup.direction, setup.up) else fail :bad_up
+  up = across.cross(forward).normalize() else fail :bad_up
   half_height = setup.lens.half_height() else fail :bad_lens
   half_width = setup.viewport.half_width(half_height) else fail :bad_viewport
   right = forward.cross(up)
@@ -135,11 +136,31 @@ fn unit(v: Vector) -> Vector? { (v / v.max_abs_component()).normalize() }
 // turned.
 const least_up_angle = 1e-12
 
-// Returns the unit vector nearest to `up` that's at right angles to `forward`.
-fn upright(up: Vector, forward: Vector) -> Vector? {
-  sideways = forward.cross(try unit(up))
-  if sideways.length() < least_up_angle { return none }
-  sideways.cross(forward).normalize()
+// Returns a vector that points to the camera's right. When up is close to the direction, the
+// products in `direction.cross(up)` almost cancel, and any rounding before that turns the picture.
+fn sideways(direction: Vector, up: Vector) -> Vector? {
+  (a, b) = (rescaled(direction), rescaled(up))
+  across = vec3(
+    determinant(a.y, a.z, b.y, b.z),
+    determinant(a.z, a.x, b.z, b.x),
+    determinant(a.x, a.y, b.x, b.y),
+  )
+
+  // This is a NaN if up is zero or isn't finite.
+  sine = across.length() / (a.length() * b.length())
+  if sine >= least_up_angle { across } else { none }
+}
+
+// Brings the largest coordinate near 1 by a power of two, which loses no digits.
+fn rescaled(v: Vector) -> Vector {
+  (_, exponent) = v.max_abs_component().frexp()
+  v.map(x => x.ldexp(-exponent))
+}
+
+// `a * d - b * c`, with the rounding of `b * c` put back (Kahan's method).
+fn determinant(a: F64, b: F64, c: F64, d: F64) -> F64 {
+  product = b * c
+  a.mul_add(d, -product) - b.mul_add(c, -product)
 }
 
 fn Lens.half_height(self) -> Spread? {
