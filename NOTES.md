@@ -7,8 +7,17 @@
   the camera's direction and in world units, and not a depth buffer's value from 0 to 1.
 - **May framing change more than the camera's position?** It has to, or some sets of points could
   never be shown. It also pushes the far plane back, and sets a parallel camera's height.
-- **Must `sees` accept the position of a cut?** The spec doesn't say, and it needn't. A cut is on a
-  plane, so rounding often puts it just outside. It's never behind the eye.
+- **Must `sees` accept a point that's on a plane?** The spec doesn't say, and it needn't. Rounding
+  puts about half of all cuts' positions and rays' origins just outside, so clipping a polygon again
+  often adds vertices. A cut is never behind the eye. The alternative is to nudge them inward.
+- **Should a concave polygon that's cut into pieces come back as several?** `clip` returns one
+  outline, which fills correctly. But stroking it shows the joins, and those at the near or the far
+  plane run across the screen. Returning pieces would change `clip`'s result type.
+- **Should `clip` refuse a polygon that's too large to cut accurately?** It doesn't. Seen from 2
+  units up, a floor that's 1e12 wide is right to well within a pixel, but one that's 1e18 wide can
+  lose 40% of its picture with no warning.
+- **Should framing fail if it can't keep its margin?** It doesn't, as long as every point is in
+  view. That only comes up at the limits of an F64, as for a scene 0.001 wide that's 1e12 out.
 
 ## Rules that must always hold
 1. Nothing behind the camera is ever given a screen position, not even a cut that's been rounded.

@@ -50,11 +50,11 @@ demo/main.stet is a small viewer that prints a picture of a town. Build it with
 | Call | What it does |
 |-|-|
 | `Camera(setup)` | Makes a camera, or fails and names the bad setting. `up` is +y unless you set it. To change one, write `Camera(Setup { ..camera.setup, viewport })`. |
-| `sees(point)` | Says whether a point is in view. One that's exactly on a plane is. |
+| `sees(point)` | Says whether a point is in view. The planes count as in view, but they're rounded, so a point that's exactly on one can go either way. |
 | `project(point)` | Returns the screen position and depth, or none if the point is out of view. |
 | `unproject(screen)` | Returns the world point at a screen position and depth. |
 | `ray(x, y)` | Returns the ray through a screen position, from the near plane to the far one. |
-| `classify(corner, opposite)` | Says whether an axis-aligned box is `:inside`, `:outside` or `:partial`. A box that just misses an edge or a corner of the view can be `:partial` too. |
+| `classify(corner, opposite)` | Says whether an axis-aligned box is `:inside`, `:outside` or `:partial`. A box that's out of view can be `:partial` too, if no one plane has all of it outside. |
 | `clip(polygon, blend)` | Returns the visible part, with each vertex's position, attributes and screen point. It's empty if there's none. |
 | `framing(points, margin)` | Returns a camera that faces the same way and shows all of the points, as large as its near plane allows. The margin is the share of the viewport left empty at each edge, and is 0.05 unless you set it. |
 
@@ -73,6 +73,8 @@ demo/main.stet is a small viewer that prints a picture of a town. Build it with
   14 digits of its polygon's or the view's size, so make a floor 1e6 wide and not 1e30. Its
   position also loses digits if the eye is far from the origin, or the viewport is far from the
   screen's corner for its size.
+- Framing can lose its margin and its centering if the points' spacing, or `near`, is less than
+  about 1e-13 of their coordinates. They're still all in view.
 - On one core, a million points take about 4 ms, a million boxes 10 ms, and a million triangles
   35 ms, or 300 ms if most of them have to be trimmed.
 
@@ -111,7 +113,8 @@ These hold for the F64 arithmetic that really runs, with all of its rounding. "V
 - That a polygon isn't thrown away is proved provided that measuring its vertices gives no NaN. The
   limit of 1e100 is there to ensure that, but the prover can't follow numbers so large.
 - Nothing is proved about keeping a polygon that crosses the view with none of its edges, such as a
-  wall that fills the screen, or about the vertices that lie between one edge and the next.
+  wall that fills the screen, or about the vertices that lie between one edge and the next. That a
+  polygon which is out of view comes back empty is only proved for one that's wholly behind.
 - Identical positions and attributes are proved for a `blend` that edits nothing and uses no ports.
 - The proofs about `clip` are checked for attributes of Int, F64 and Text, and the one that compares
   two neighbors for Int alone.
@@ -133,7 +136,8 @@ These hold for the F64 arithmetic that really runs, with all of its rounding. "V
   whose arms go around the view.
 - That cuts have the right attributes, screen points within the viewport, and positions that are
   within rounding of the right place.
-- That a box which touches the view in exact geometry isn't culled by the planes' rounding.
+- That a box which touches the view in exact geometry isn't culled by the planes' rounding, however
+  the camera is turned.
 - That rays and `unproject` undo `project`.
 - That framing succeeds, keeps its margin, centers the points, fits tightly, shows what lies between
   the points, and moves the far plane no more than it has to.

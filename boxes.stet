@@ -5,8 +5,8 @@
 // `Camera.place` would give for any point of the box.
 part of frustum
 
-// `partial` means that the box may be partly visible. One that just misses an edge or a corner of
-// the view can be `partial` too, if no single plane has all of it outside.
+// `partial` means that the box may be partly visible. One that's out of view can be `partial` too,
+// if no single plane has all of it outside.
 pub type Visibility = outside | partial | inside
 
 // Classifies the axis-aligned box that has these two opposite corners, in either order.

@@ -38,7 +38,8 @@ fn Camera.contains(self, place: Place) -> Bool {
     and place.bottom >= 0.0
 }
 
-// Whether a point is in view. One that's exactly on a plane is, and one that isn't finite is not.
+// Whether a point is in view. One that isn't finite is not. The planes count as in view, but
+// they're rounded, so a point that's exactly on one can go either way.
 pub fn Camera.sees(self, point: Vector) -> Bool {
   claim if not point.is_finite() { not result }
 
