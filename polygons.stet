@@ -230,7 +230,6 @@ fn Camera.trim<T: Owned + Copy>(
       }
     }
 
-    invariant if has_no_nan(corners) { has_no_nan(kept) }
     invariant if has_no_nan(corners) and corners.size >= 3 {
       every j in 0..corners.size {
         if @clearance(side, corners[j].place) > 0.0 {

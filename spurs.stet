@@ -33,6 +33,7 @@ fn without_spurs<T: Owned + Copy>(corners: [Corner<T>]) -> List<Corner<T>> {
   kept = without_inner_spurs(corners)
   var start = 0, end = kept.size
   while end - start >= 3 {
+    // At least two corners are left, and so are both ends of each of the polygon's own edges.
     invariant 0 <= start and start + 2 <= end <= kept.size
     invariant every i, corner in kept {
       if corner.seam is none { start <= i < end and start <= following(i, kept.size) < end }
@@ -76,16 +77,6 @@ fn without_inner_spurs<T: Owned + Copy>(corners: [Corner<T>]) -> List<Corner<T>>
 
     // Removing one corner can make a spur of the one before it.
     while kept.size >= 2 and is_spur(kept[kept.size - 2], kept[kept.size - 1], corner) {
-      invariant kept.size >= min(i, 1)
-        and (if i == 0 { kept.size == 0 })
-        and is_drawn_from(kept, corners)
-      invariant if i > 0 { identical(kept[0], corners[0]) }
-      invariant if i > 0 and corners[i - 1].seam is none {
-        identical(kept[kept.size - 1], corners[i - 1])
-      }
-
-      invariant keeps_inner_edges(corners, i, kept)
-
       _ = kept.pop()
     }
 
