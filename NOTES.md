@@ -1,23 +1,7 @@
 # Notes
 
 ## Open questions about the spec
-- **Does a point that's in front of the camera, but out of view, get a screen position?** The spec
-  says that what lies outside the six planes is rejected, so it doesn't.
-- **Which depth is returned?** The spec doesn't say. It's the distance in front of the eye, along
-  the camera's direction and in world units, and not a depth buffer's value from 0 to 1.
-- **May framing change more than the camera's position?** It has to, or some sets of points could
-  never be shown. It also pushes the far plane back, and sets a parallel camera's height.
-- **Must `sees` accept a point that's on a plane?** The spec doesn't say, and it needn't. Rounding
-  puts about half of all cuts' positions and rays' origins just outside, so clipping a polygon again
-  often adds vertices. A cut is never behind the eye. The alternative is to nudge them inward.
-- **Should a concave polygon that's cut into pieces come back as several?** `clip` returns one
-  outline, which fills correctly. But stroking it shows the joins, and those at the near or the far
-  plane run across the screen. Returning pieces would change `clip`'s result type.
-- **Should `clip` refuse a polygon that's too large to cut accurately?** It doesn't. Seen from 2
-  units up, a floor that's 1e12 wide is right to well within a pixel, but one that's 1e18 wide can
-  lose 40% of its picture with no warning.
-- **Should framing fail if it can't keep its margin?** It doesn't, as long as every point is in
-  view. That only comes up at the limits of an F64, as for a scene 0.001 wide that's 1e12 out.
+None.
 
 ## Rules that must always hold
 1. Nothing behind the camera is ever given a screen position, not even a cut that's been rounded.
@@ -29,17 +13,28 @@
 6. The ray through a point's screen position passes through that point.
 7. After I frame some points, I can see all of them. With a margin, I can see all that lies between
    them too.
+8. A visible point that I orbit, zoom or switch lens about stays where it is on the screen, and one
+   that I pan lands under my pointer.
+9. Once I've framed points for orbiting with a margin, no orbit about that pivot takes any of them
+   out of view.
+10. However long I orbit, the horizon stays level and the picture never turns upside down.
 
 ## Other rules that a user would notice
 - `near` must be over 0 for a perspective lens. It may be 0 for a parallel one, but never negative.
 - An `up` within 1e-12 radians of the direction's line is refused, and no other is guessed.
+- A point that's in front of the camera, but out of view, gets no screen position.
+- A depth is the distance in front of the eye, along the camera's direction and in world units.
+- `sees` needn't accept a point that's on a plane. Rounding puts about half of all cuts' positions
+  and rays' origins just outside, so clipping a polygon again often adds vertices.
 - `project` and `sees` treat a point that isn't finite as out of view. `classify` calls a box with
   such a corner `:partial`. `clip`, `framing`, `ray` and `unproject` fail on such a number.
 - A box is only `:outside` if it misses a plane by more than rounding could explain.
 - `clip` refuses fewer than three vertices. A polygon that only touches the view comes back empty,
   or as an outline with no area.
 - A concave polygon that's cut into pieces comes back as one outline, joined along the planes that
-  cut it. An arm of it that never enters the view adds nothing to the outline.
+  cut it, so stroking it shows the joins. An arm that never enters the view adds nothing to it.
+- `clip` doesn't refuse a polygon that's too large to cut accurately. Seen from 2 units up, a floor
+  that's 1e12 wide is right to within a pixel, but one that's 1e18 wide can lose 40% of its picture.
 - A polygon that isn't flat keeps its visible edges, but the outline between them is only one of
   the ways to close it, and can change as the camera moves.
 - `blend` is called from the end of the edge that's nearer the cut, so `t` is at most 0.5. It may be
@@ -49,3 +44,21 @@
   parallel camera's near plane just before the nearest of them.
 - Framing never pulls the far plane in, and pushes it back only to just beyond the farthest point.
   Points that are all in line with a parallel camera leave its height as it was.
+- Framing may change a parallel camera's height and the far plane, as well as the eye.
+- Framing doesn't fail when it can't keep its margin, as long as every point is in view. That only
+  comes up at the limits of an F64, as for a scene 0.001 wide that's 1e12 out.
+- No move (orbit, pan, zoom, switch lens, frame for orbiting) changes the viewport, near or the
+  setup's up, or pulls far in.
+- Tilting stops 1e-6 radians from straight down or up, and the turn still applies in full. A camera
+  that's already closer can only tilt away.
+- A perspective zoom in stops when the point's depth is twice near, and from closer does nothing.
+- Switching to parallel leaves the eye where it is. Switching to a field of view fails if the
+  point's depth would be near or less.
+- A zoom or a switch that makes its point deeper pushes far back to twice that depth, if it's less.
+- Framing for orbiting fits the smallest ball about the middle of the points' box. A perspective eye
+  keeps twice near from the ball, and a parallel one puts the pivot at twice the sum of near and the
+  radius. Far goes back to twice the pivot's depth, if it's less.
+- Pan, zoom and switch refuse a point behind the camera, or level with a perspective eye.
+- A move fails for a number that isn't finite or is beyond 1e100, or a camera that would be refused.
+  It also fails if its point should be in view, and rounding would leave it over a ten-thousandth of
+  the viewport's height from its place.
