@@ -1,7 +1,7 @@
 // Cameras and points that the tests share.
 import random { Rng }
 import vectors { vec3 }
-import ./frustum { Camera, Lens, ScreenVertex, Setup, Vector, Vertex, Viewport }
+import ./frustum { Camera, Lens, ScreenPoint, ScreenVertex, Setup, Vector, Vertex, Viewport }
 
 // It looks down -z from the origin, and at a depth of d it sees from -d to d in both x and y.
 pub fn square_setup() -> Setup {
@@ -17,6 +17,23 @@ pub fn square_setup() -> Setup {
 
 // It sees from -10 to 10 in both x and y, right from the eye.
 pub fn parallel_setup() -> Setup { Setup { ..square_setup(), lens: :parallel(20.0), near: 0.0 } }
+
+// These two look at the origin from 10 units up the z axis, and show 20 units of height there.
+pub fn setup_a() -> Setup {
+  Setup {
+    ..square_setup(),
+    eye: vec3(0.0, 0.0, 10.0),
+    viewport: Viewport { width: 800.0, height: 600.0 },
+  }
+}
+
+pub fn setup_b() -> Setup { Setup { ..setup_a(), lens: :parallel(20.0) } }
+
+// The numbers that every move refuses.
+pub fn bad_numbers() -> List<F64> {
+  over = 1e100.nextafter(F64.infinity())
+  [F64.nan(), F64.infinity(), -F64.infinity(), over, -over]
+}
 
 pub fn between(edit rng: Rng, low: F64, high: F64) -> F64 { low + (high - low) * rng.float() }
 
@@ -47,6 +64,28 @@ pub fn random_camera(edit rng: Rng) -> Camera {
       height: between(edit rng, 300.0, 1000.0),
     },
   })
+}
+
+pub fn random_screen_point(edit rng: Rng, camera: Camera) -> ScreenPoint {
+  Setup { near, far, viewport, .. } = camera.setup
+  ScreenPoint {
+    x: viewport.x + viewport.width * rng.float(),
+    y: viewport.y + viewport.height * rng.float(),
+    depth: between(edit rng, near, far),
+  }
+}
+
+pub fn shows_at(camera: Camera, point: Vector, x: F64, y: F64) -> Bool {
+  camera.project(point) is some(screen) and screen.x.is_near(x, 1e-6) and screen.y.is_near(y, 1e-6)
+}
+
+// This compares to six places.
+pub fn has_eye_at(camera: Camera, x: F64, y: F64, z: F64) -> Bool {
+  (camera.setup.eye - vec3(x, y, z)).max_abs_component() <= 0.5e-6
+}
+
+pub fn depth_of(camera: Camera, position: Vector) -> F64 {
+  camera.forward.dot(position - camera.setup.eye)
 }
 
 pub fn is_close(a: Vector, b: Vector) -> Bool { (a - b).length() <= 1e-9 }

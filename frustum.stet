@@ -21,9 +21,10 @@ part vertex_proofs
 part coverage_proofs
 part spur_proofs
 part framing
+part moves
 
 import math { pi }
-import vectors { Vec3, vec3 }
+import vectors { Vec2, Vec3, vec2, vec3 }
 
 pub type Vector = Vec3<F64>
 

@@ -3,7 +3,8 @@ import math { tau }
 import random { Rng }
 import vectors { Vec2, vec2, vec3 }
 import ../fixtures {
-  between, clip_positions, is_close, parallel_setup, random_camera, random_vector, square_setup,
+  between, clip_positions, depth_of, is_close, parallel_setup, random_camera, random_vector,
+  square_setup,
 }
 import ../frustum { Camera, ScreenVertex, Setup, Vector, Vertex, max_magnitude }
 
@@ -300,10 +301,6 @@ test "vertices of any size come back on the screen and in front of the eye" (see
     expect viewport.y <= vertex.screen.y <= viewport.y + viewport.height
     expect camera.forward.dot(vertex.position - camera.setup.eye) > 0.0
   }
-}
-
-fn depth_of(camera: Camera, position: Vector) -> F64 {
-  camera.forward.dot(position - camera.setup.eye)
 }
 
 // Cuts on a near plane that's within rounding of the eye could land on either side of the eye.
