@@ -5,13 +5,20 @@
 part of frustum
 
 // `bad_camera` holds the reason that the moved camera would be refused.
-pub type MoveError = bad_point | bad_position | not_in_front | bad_camera(SetupError) | imprecise
+pub type MoveError =
+  | bad_point
+  | bad_position
+  | bad_factor
+  | not_in_front
+  | bad_camera(SetupError)
+  | imprecise
 
 MoveError is Shown {
   fn text(self) -> Text {
     match self {
       :bad_point => "the point's coordinates must be within 1e100 of 0"
       :bad_position => "the screen position must be within 1e100 of 0"
+      :bad_factor => "the zoom factor must be over 0 and at most 1e100"
       :not_in_front => "the point is behind the camera, or level with a perspective camera's eye"
       :bad_camera(reason) => "the moved camera would be refused, since {reason}"
       :imprecise => "an F64 has too few digits to put the point in its place on the screen"
@@ -30,10 +37,48 @@ pub fn Camera.pan(self, point: Vector, x: F64, y: F64) -> Camera fails MoveError
   finish_move(Setup { ..@setup, eye }, point, spot, depth)
 }
 
+// Makes things at a point's depth look `factor` times as large, and leaves the point where it is on
+// the screen. A parallel camera changes its height and slides across the view. A perspective one
+// moves along the line to the point, and stops coming closer when the point's depth is twice near.
+pub fn Camera.zoom(self, point: Vector, factor: F64) -> Camera fails MoveError {
+  if not (0.0 < factor <= max_magnitude) { fail :bad_factor }
+
+  bearing = @measure_in_front(point)
+  if @setup.lens is :parallel(height) {
+    slid = Bearing { ..bearing, right: bearing.right / factor, up: bearing.up / factor }
+    return @move_about(point, slid, :parallel(height / factor))
+  }
+
+  depth = max(bearing.depth / factor, min(bearing.depth, 2.0 * @setup.near))
+  if depth == bearing.depth { return self }
+
+  growth = bearing.depth / depth
+  along_line = Bearing { right: bearing.right / growth, up: bearing.up / growth, depth }
+  @move_about(point, along_line, @setup.lens)
+}
+
+// Gives a point a new bearing and the camera a new lens, which together should leave the point
+// where it is on the screen. If the point gets deeper, far makes room for what's behind it.
+fn Camera.move_about(self, point: Vector, bearing: Bearing, lens: Lens) -> Camera fails MoveError {
+  depth = bearing.depth
+  far = if depth > @measure(point).depth { max(@setup.far, 2.0 * depth) } else { @setup.far }
+  setup = Setup { ..@setup, eye: @eye_for(point, bearing), lens, far }
+  finish_move(setup, point, @spot_of(point), depth)
+}
+
 // A position in the viewport.
 type Spot = Vec2<F64>
 
 fn Viewport.has(self, x: F64, y: F64) -> Bool { @x <= x <= @x + @width and @y <= y <= @y + @height }
+
+// Unlike `project`, this ignores near and far, since a move can bring a point between them.
+fn Camera.spot_of(self, point: Vector) -> Spot? {
+  Place { left, right, top, bottom, .. } = @place(point)
+  if not (left >= 0.0 and right >= 0.0 and top >= 0.0 and bottom >= 0.0) { return none }
+
+  Viewport { x, y, width, height } = @setup.viewport
+  vec2(x + width * share(left, right), y + height * share(top, bottom))
+}
 
 // The way from the eye to a point, along the camera's axes.
 data Bearing { right: F64, up: F64, depth: F64 }
@@ -41,6 +86,11 @@ data Bearing { right: F64, up: F64, depth: F64 }
 fn Camera.measure(self, point: Vector) -> Bearing {
   from_eye = point - @setup.eye
   Bearing { right: @right.dot(from_eye), up: @up.dot(from_eye), depth: @forward.dot(from_eye) }
+}
+
+// Undoes `measure`: returns the eye from which a point has this bearing.
+fn Camera.eye_for(self, point: Vector, bearing: Bearing) -> Vector {
+  point - (@right * bearing.right + @up * bearing.up + @forward * bearing.depth)
 }
 
 fn Camera.measure_in_front(self, point: Vector) -> Bearing fails MoveError {
