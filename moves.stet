@@ -10,6 +10,7 @@ pub type MoveError =
   | bad_position
   | bad_factor
   | not_in_front
+  | too_close
   | bad_camera(SetupError)
   | imprecise
 
@@ -20,6 +21,7 @@ MoveError is Shown {
       :bad_position => "the screen position must be within 1e100 of 0"
       :bad_factor => "the zoom factor must be over 0 and at most 1e100"
       :not_in_front => "the point is behind the camera, or level with a perspective camera's eye"
+      :too_close => "with that field of view, the point's depth would be near or less"
       :bad_camera(reason) => "the moved camera would be refused, since {reason}"
       :imprecise => "an F64 has too few digits to put the point in its place on the screen"
     }
@@ -55,6 +57,40 @@ pub fn Camera.zoom(self, point: Vector, factor: F64) -> Camera fails MoveError {
   growth = bearing.depth / depth
   along_line = Bearing { right: bearing.right / growth, up: bearing.up / growth, depth }
   @move_about(point, along_line, @setup.lens)
+}
+
+// A parallel lens needs no height here, since the switch works it out. A field of view is vertical,
+// and in radians.
+pub type LensChoice = parallel | perspective(F64)
+
+// Changes the lens, and keeps everything at a point's depth where it is on the screen. Going to
+// parallel, the eye stays. Going to a field of view, it moves along the direction.
+pub fn Camera.switch_lens(self, point: Vector, choice: LensChoice) -> Camera fails MoveError {
+  bearing = @measure_in_front(point)
+  match choice {
+    :parallel => @to_parallel(point, bearing)
+    :perspective(angle) => @to_perspective(point, bearing, angle)
+  }
+}
+
+fn Camera.to_parallel(self, point: Vector, bearing: Bearing) -> Camera fails MoveError {
+  if @setup.lens is :parallel(_) { return self }
+
+  height = 2.0 * @half_height.at(bearing.depth)
+  finish_move(Setup { ..@setup, lens: :parallel(height) }, point, @spot_of(point), bearing.depth)
+}
+
+fn Camera.to_perspective(self, point: Vector, bearing: Bearing, angle: F64) -> Camera
+    fails MoveError {
+  lens = Lens.perspective(angle)
+  spread = lens.half_height() else fail :bad_camera(:bad_lens)
+
+  // If the lens fits already, dividing could add a rounding error to the depth, and push far back.
+  half_height = @half_height.at(bearing.depth)
+  fits = spread.at(bearing.depth) == half_height
+  depth = if fits { bearing.depth } else { half_height / spread.per_depth }
+  if depth <= @setup.near { fail :too_close }
+  @move_about(point, Bearing { ..bearing, depth }, lens)
 }
 
 // Gives a point a new bearing and the camera a new lens, which together should leave the point
