@@ -22,6 +22,7 @@ part coverage_proofs
 part spur_proofs
 part framing
 part moves
+part orbits
 
 import math { pi }
 import vectors { Vec2, Vec3, vec2, vec3 }

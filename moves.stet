@@ -7,6 +7,7 @@ part of frustum
 // `bad_camera` holds the reason that the moved camera would be refused.
 pub type MoveError =
   | bad_point
+  | bad_angle
   | bad_position
   | bad_factor
   | not_in_front
@@ -18,6 +19,7 @@ MoveError is Shown {
   fn text(self) -> Text {
     match self {
       :bad_point => "the point's coordinates must be within 1e100 of 0"
+      :bad_angle => "the turn and the tilt must be within 1e100 of 0"
       :bad_position => "the screen position must be within 1e100 of 0"
       :bad_factor => "the zoom factor must be over 0 and at most 1e100"
       :not_in_front => "the point is behind the camera, or level with a perspective camera's eye"
