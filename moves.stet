@@ -78,8 +78,16 @@ pub fn Camera.switch_lens(self, point: Vector, choice: LensChoice) -> Camera fai
 fn Camera.to_parallel(self, point: Vector, bearing: Bearing) -> Camera fails MoveError {
   if @setup.lens is :parallel(_) { return self }
 
-  height = 2.0 * @half_height.at(bearing.depth)
-  finish_move(Setup { ..@setup, lens: :parallel(height) }, point, @spot_of(point), bearing.depth)
+  // The eye has to stay, so it's the height that makes room for a point on the viewport's edge.
+  var half_height = @half_height.at(bearing.depth)
+  if @sees(point) {
+    viewport = @setup.viewport
+    reach = max(bearing.up.abs(), bearing.right.abs() * viewport.height / viewport.width)
+    half_height = max(half_height, reach * (1.0 + 4.0 * F64.epsilon()))
+  }
+
+  setup = Setup { ..@setup, lens: :parallel(2.0 * half_height) }
+  finish_move(setup, point, @spot_of(point), bearing.depth)
 }
 
 fn Camera.to_perspective(self, point: Vector, bearing: Bearing, angle: F64) -> Camera
@@ -150,9 +158,37 @@ fn finish_move(setup: Setup, point: Vector, spot: Spot?, depth: F64) -> Camera f
   goal = spot else return camera
   if depth < setup.near or depth > setup.far { return camera }
 
-  screen = camera.project(point) else fail :imprecise
+  nudged = camera.nudged_to_see(point)
+  screen = nudged.project(point) else fail :imprecise
   drift = (screen.x - goal.x).hypot(screen.y - goal.y)
-  if drift <= max_drift * setup.viewport.height { camera } else { fail :imprecise }
+  if drift <= max_drift * setup.viewport.height { nudged } else { fail :imprecise }
+}
+
+// A point that belongs on one of the planes, like one that's dragged to the viewport's edge, is
+// rounded out of view half of the time. This shifts the eye by little more than it takes to see it.
+fn Camera.nudged_to_see(self, point: Vector) -> Camera fails MoveError {
+  var camera = self, step = 0.0
+  for _ in 0..max_nudges {
+    if camera.sees(point) { return camera }
+
+    miss = camera.miss(point)
+    outward = unit(miss) else fail :imprecise
+    step = max(2.0 * step, miss.max_abs_component())
+    camera = moved_camera(Setup { ..@setup, eye: camera.setup.eye + outward * step })
+  }
+
+  fail :imprecise
+}
+
+// A step can be too small to change the eye, so it's doubled more times than an F64 has bits.
+const max_nudges = 64
+
+// The way from the view to a point that's outside it.
+fn Camera.miss(self, point: Vector) -> Vector {
+  Place { left, right, top, bottom, depth } = @place(point)
+  @right * (min(left, 0.0) - min(right, 0.0))
+    + @up * (min(bottom, 0.0) - min(top, 0.0))
+    + @forward * (depth - depth.clamp(@setup.near, @setup.far))
 }
 
 fn moved_camera(setup: Setup) -> Camera fails MoveError {
