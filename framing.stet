@@ -16,12 +16,15 @@ FramingError is Shown {
   }
 }
 
+const default_margin = 0.05
+
 // Returns a camera that faces the same way, and shows all of the points as large as it can.
 // `margin` is the share of the viewport's width or height that's left empty at each edge.
 //
 // The eye moves, a parallel lens gets a new height, and the far plane goes back if it has to. The
 // near plane stays, so a perspective camera can't come closer than that to something small.
-pub fn Camera.framing(self, points: [Vector], margin: F64 = 0.05) -> Camera fails FramingError {
+pub fn Camera.framing(self, points: [Vector], margin: F64 = default_margin) -> Camera
+    fails FramingError {
   claim if succeeds { points.all(point => result.sees(point)) }
   claim if succeeds {
     identical(result.setup, Setup {
@@ -42,9 +45,7 @@ pub fn Camera.framing(self, points: [Vector], margin: F64 = 0.05) -> Camera fail
     }
   }
 
-  if points.is_empty() { fail :no_points }
-  if points.find_where(point => not is_in_range(point)) is some(index) { fail :bad_point(index) }
-  if not (0.0 <= margin < 0.5) { fail :bad_margin }
+  check_framable(points, margin)
 
   // The tightest fit puts points right on the planes, where rounding can push them out. So it's
   // loosened, by little more than it takes.
@@ -57,6 +58,12 @@ pub fn Camera.framing(self, points: [Vector], margin: F64 = 0.05) -> Camera fail
   }
 
   fail :cannot_fit
+}
+
+fn check_framable(points: [Vector], margin: F64) fails FramingError {
+  if points.is_empty() { fail :no_points }
+  if points.find_where(point => not is_in_range(point)) is some(index) { fail :bad_point(index) }
+  if not (0.0 <= margin < 0.5) { fail :bad_margin }
 }
 
 // By the last of these, the slack has grown from one rounding error to more than the whole scene.

@@ -23,6 +23,7 @@ part spur_proofs
 part framing
 part moves
 part orbits
+part orbit_framing
 
 import math { pi }
 import vectors { Vec2, Vec3, vec2, vec3 }

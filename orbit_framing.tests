@@ -1,0 +1,133 @@
+import random
+import ./fixtures {
+  bad_numbers, between, depth_of, has_eye_at, random_camera, random_vector, setup_a, setup_b,
+  shows_at,
+}
+
+// These fit in a ball of radius 5 about (4, 4, 0).
+fn three_points() -> List<Vector> {
+  [vec3(1.0, 0.0, 0.0), vec3(7.0, 8.0, 0.0), vec3(2.0, 2.0, 0.0)]
+}
+
+test "a perspective camera backs off until the ball fits, and far goes to twice its depth" {
+  (far, new_far) = each((100.0, 100.0), (10.0, 16.666667))
+  (camera, pivot) = Camera(Setup { ..setup_a(), far }).frame_for_orbiting(three_points(), 0.125)
+  expect pivot == vec3(4.0, 4.0, 0.0) and has_eye_at(camera, 4.0, 4.0, 8.333333)
+  expect camera.setup.far.is_near(new_far, 0.5e-6)
+  expect camera.setup == Setup { ..setup_a(), eye: camera.setup.eye, far: camera.setup.far }
+}
+
+test "a parallel camera fits the ball to the viewport's shorter side" {
+  (width, expected) = each((800.0, 13.333333), (300.0, 26.666667))
+  before = Camera(Setup { ..setup_b(), viewport: Viewport { width, height: 600.0 } })
+  (camera, pivot) = before.frame_for_orbiting(three_points(), 0.125)
+  expect pivot == vec3(4.0, 4.0, 0.0) and has_eye_at(camera, 4.0, 4.0, 12.0)
+  expect camera.setup.lens is :parallel(height) and height.is_near(expected, 0.5e-6)
+}
+
+test "the ball's margin is a twentieth of the viewport unless it's set" {
+  expect Camera(setup_b()).frame_for_orbiting(three_points()).0.setup.lens == :parallel(10.0 / 0.9)
+}
+
+test "points that coincide are the pivot, at twice near, and the lens stays" {
+  setup = each(setup_a(), setup_b(), Setup { ..setup_b(), near: 0.0 })
+  point = vec3(1.0, 2.0, 3.0)
+  (camera, pivot) = Camera(setup).frame_for_orbiting(List.filled(each(1, 3), point))
+  expect pivot == point
+  expect camera.setup == Setup { ..setup, eye: vec3(1.0, 2.0, 3.0 + 2.0 * setup.near) }
+  expect shows_at(camera.orbit(pivot, 1.0, 1.0), point, 400.0, 300.0)
+}
+
+test "framed points stay in view, and the pivot in the middle, through 100,000 small orbits" {
+  points = three_points()
+  (framed, pivot) = Camera(each(setup_a(), setup_b())).frame_for_orbiting(points, 0.125)
+  var camera = framed
+  for step in 0..100_000 {
+    // The tilts go from one stop to the other, and push against each for a while.
+    camera = camera.orbit(pivot, 0.013, 0.01 * (F64(step) / 300.0).sin())
+    expect points.all(point => camera.sees(point)) and shows_at(camera, pivot, 400.0, 300.0)
+  }
+}
+
+// The distance from a point to the plane of the rays through two screen positions.
+fn distance_to_rays(camera: Camera, point: Vector, a: Spot, b: Spot) -> F64 {
+  ray = camera.ray(a.x, a.y)
+  normal = ray.direction.cross(camera.ray(b.x, b.y).at(10.0) - ray.origin).normalize() else never
+  normal.dot(point - ray.origin).abs()
+}
+
+test "the ball is centered, and touches the margin unless near keeps the eye back" (seed: Int) {
+  var rng = random.new(seed)
+  before = random_camera(edit rng)
+  margin = between(edit rng, 0.0, 0.45)
+  points = List.filled_by(rng.between(2, 12), _ => random_vector(edit rng, 10.0))
+  (camera, pivot) = before.frame_for_orbiting(points, margin)
+  for axis in 0..3 {
+    along = points.map(point => point.component(axis)).sorted_by(x => x)
+    expect pivot.component(axis) == (along[0] + along[along.size - 1]) / 2.0
+  }
+
+  Viewport { x, y, width, height } = camera.setup.viewport
+  depth = depth_of(camera, pivot)
+  expect camera.forward == before.forward
+    and shows_at(camera, pivot, x + width / 2.0, y + height / 2.0)
+  expect camera.setup.far.is_near(max(before.setup.far, 2.0 * depth), 1e-9)
+
+  radius = points.map(point => (point - pivot).length()).max() else never
+  corner = vec2(x + width * margin, y + height * margin)
+  to_top = distance_to_rays(camera, pivot, corner, corner + vec2(width, 0.0))
+  to_left = distance_to_rays(camera, pivot, corner, corner + vec2(0.0, height))
+  gap = min(to_top, to_left) - radius
+  near = camera.setup.near
+  if camera.setup.lens is :parallel(_) {
+    expect gap.is_near(0.0, 1e-9) and depth.is_near(2.0 * (near + radius), 1e-9)
+  } else {
+    expect min(gap, depth - radius - 2.0 * near).is_near(0.0, 1e-9)
+  }
+}
+
+// Each scene has a point just where the ball comes closest to a plane once it's been orbited.
+test "an orbit loses no framed point, even if the margin and near are below rounding" (seed: Int) {
+  var rng = random.new(seed)
+  setup = random_camera(edit rng).setup
+  lens = rng.choice([setup.lens, setup.lens, Lens.perspective(1e-6), Lens.perspective(pi - 1e-9)])
+    else never
+  before = Camera(Setup { ..setup, lens, near: 1e-300 })
+  (turn, tilt) = (between(edit rng, -4.0, 4.0), between(edit rng, -2.0, 2.0))
+  later = before.orbit(setup.eye, turn, tilt)
+  SidePlanes { left, right, top, bottom } = later.sides
+  radius = rng.choice([1e-200, 1.0, 1e80]) else never
+  center = random_vector(edit rng, radius * (rng.choice([0.0, 1.0, 1e4, 1e10]) else never))
+  var points = List<Vector>()
+  for normal in [left.inward, right.inward, top.inward, bottom.inward, later.forward] {
+    for way in [-radius, radius] { points.push(center + normal * (way / normal.length())) }
+  }
+
+  (framed, pivot) = before.frame_for_orbiting(points, rng.choice([0.0, 1e-17, 0.05]) else never)
+  camera = framed.orbit(pivot, turn, tilt)
+  expect points.all(point => camera.sees(point))
+}
+
+test "framing for orbiting refuses what framing does" {
+  camera = Camera(each(setup_a(), setup_b()))
+  bad = each(bad_numbers())
+  expect camera.frame_for_orbiting([]) fails :no_points
+  expect camera.frame_for_orbiting(three_points() + [vec3(bad, 0.0, 0.0)]) fails :bad_point(3)
+  expect camera.frame_for_orbiting(three_points(), each(-0.1, 0.5, bad)) fails :bad_margin
+  expect camera.frame_for_orbiting(three_points(), 0.5.nextafter(0.0)) succeeds
+  expect camera.frame_for_orbiting([
+    vec3(-1e100, 0.0, 0.0),
+    vec3(1e100, 0.0, 0.0),
+  ]) fails :cannot_fit
+}
+
+test "framing for orbiting fails if rounding would leave the pivot off center" {
+  camera = Camera(Setup { ..each(setup_a(), setup_b()), direction: vec3(0.3, -0.7, 0.2) })
+  points = three_points().map(point => point + vec3(1e15, 1e15, 1e15))
+  expect camera.frame_for_orbiting(points) fails :cannot_fit
+}
+
+test "a view that's narrower than its own rounding can't hold a ball" {
+  camera = Camera(Setup { ..setup_a(), lens: :perspective(1e-15) })
+  expect camera.frame_for_orbiting(three_points()) fails :cannot_fit
+}
