@@ -95,6 +95,8 @@ pub type Camera {
   half_width: Spread,
   half_height: Spread,
   sides: SidePlanes,
+  // This is only set in a camera that an orbit made.
+  pivot: Pivot? = none,
 }
   claim 0.0 <= @setup.near < @setup.far <= max_magnitude
   claim if @setup.lens is :perspective(_) { @setup.near > 0.0 }

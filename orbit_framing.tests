@@ -49,6 +49,20 @@ test "framed points stay in view, and the pivot in the middle, through 100,000 s
   }
 }
 
+// Out here, each orbit should move the eye by less than the gap between one F64 and the next.
+test "rounding doesn't add up over 100,000 tiny orbits far from the origin" {
+  points = three_points().map(point => point + vec3(1e12, 1e12, 1e12))
+  (framed, pivot) = Camera(each(setup_a(), setup_b())).frame_for_orbiting(points, 0.01)
+  var camera = framed
+  for _ in 0..100_000 {
+    camera = camera.orbit(pivot, 4e-6, 4e-6)
+    expect points.all(point => camera.sees(point))
+  }
+
+  screen = camera.project(pivot) else panic("the pivot is out of view")
+  expect (screen.x - 400.0).hypot(screen.y - 300.0) < 0.01
+}
+
 // The distance from a point to the plane of the rays through two screen positions.
 fn distance_to_rays(camera: Camera, point: Vector, a: Spot, b: Spot) -> F64 {
   ray = camera.ray(a.x, a.y)

@@ -14,10 +14,20 @@ pub fn Camera.orbit(self, pivot: Vector, turn: F64, tilt: F64) -> Camera fails M
 
   // The eye follows the axes that the new camera really has, so their rounding can't shift the
   // pivot.
-  bearing = @measure(pivot)
+  bearing = if @pivot is some(last) and last.point == pivot {
+    last.bearing
+  } else {
+    @measure(pivot)
+  }
+
   setup = Setup { ..swung.setup, eye: swung.eye_for(pivot, bearing) }
-  finish_move(setup, pivot, @spot_of(pivot), bearing.depth)
+  camera = finish_move(setup, pivot, @spot_of(pivot), @measure(pivot).depth)
+  Camera { ..camera, pivot: Pivot { point: pivot, bearing } }
 }
+
+// A run of orbits about one point all use the bearing that the first one measured. If each measured
+// it again, their rounding would add up, and the pivot would creep across the screen.
+data Pivot { point: Vector, bearing: Bearing }
 
 // How close tilting can bring the direction to straight down or up, in radians.
 const least_pole_angle = 1e-6

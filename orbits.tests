@@ -82,6 +82,20 @@ test "however long I orbit, the pivot stays, the horizon is level and nothing fl
   }
 }
 
+test "an earlier orbit doesn't affect one about another pivot, or one after another move" {
+  pivot = vec3(2.0, 0.0, 0.0)
+  orbited = Camera(each(setup_a(), setup_b())).orbit(pivot, 0.3, 0.2)
+  (camera, next) = each(
+    (orbited, vec3(2.0, 0.0, 1.0)),
+    (orbited.pan(pivot, 100.0, 100.0), pivot),
+    (orbited.zoom(pivot, 2.0), pivot),
+    (orbited.switch_lens(pivot, :perspective(0.5)), pivot),
+    orbited.frame_for_orbiting([pivot]),
+  )
+
+  expect camera.orbit(next, 0.5, 0.1).setup == Camera(camera.setup).orbit(next, 0.5, 0.1).setup
+}
+
 test "the length of up doesn't matter to an orbit" {
   camera = Camera(Setup { ..setup_a(), up: vec3(0.0, each(5e-324, 1e-200, F64.max_value()), 0.0) })
   orbited = camera.orbit(Vector.zero(), 90.0.to_radians(), 30.0.to_radians())
