@@ -24,6 +24,7 @@ part framing
 part moves
 part orbits
 part orbit_framing
+part move_proofs
 
 import math { pi }
 import vectors { Vec2, Vec3, vec2, vec3 }

@@ -33,6 +33,17 @@ MoveError is Shown {
 // Slides the eye across the view until a point lines up with a screen position, at the same depth.
 // The position may be outside the viewport, as a pointer can be during a drag.
 pub fn Camera.pan(self, point: Vector, x: F64, y: F64) -> Camera fails MoveError {
+  spec view = @setup.viewport
+  spec is_on_screen = view.x <= x <= view.x + view.width and view.y <= y <= view.y + view.height
+
+  claim if succeeds and @sees(point) and is_on_screen { result.has_in_place(point, x, y) }
+
+  claim if succeeds {
+    identical(result.setup, Setup { ..@setup, eye: result.setup.eye })
+  }
+
+  claim if not @has_in_front(point) { fails }
+
   if not (x.abs() <= max_magnitude and y.abs() <= max_magnitude) { fail :bad_position }
 
   depth = @measure_in_front(point).depth
@@ -45,6 +56,11 @@ pub fn Camera.pan(self, point: Vector, x: F64, y: F64) -> Camera fails MoveError
 // the screen. A parallel camera changes its height and slides across the view. A perspective one
 // moves along the line to the point, and stops coming closer when the point's depth is twice near.
 pub fn Camera.zoom(self, point: Vector, factor: F64) -> Camera fails MoveError {
+  claim if succeeds { result.keeps_in_place(self, point) }
+  claim if succeeds { result.keeps_settings_of(self) }
+  claim if succeeds { identical(result.setup.direction, @setup.direction) }
+  claim if not @has_in_front(point) { fails }
+
   if not (0.0 < factor <= max_magnitude) { fail :bad_factor }
 
   bearing = @measure_in_front(point)
@@ -68,6 +84,11 @@ pub type LensChoice = parallel | perspective(F64)
 // Changes the lens, and keeps everything at a point's depth where it is on the screen. Going to
 // parallel, the eye stays. Going to a field of view, it moves along the direction.
 pub fn Camera.switch_lens(self, point: Vector, choice: LensChoice) -> Camera fails MoveError {
+  claim if succeeds { result.keeps_in_place(self, point) }
+  claim if succeeds { result.keeps_settings_of(self) }
+  claim if succeeds { identical(result.setup.direction, @setup.direction) }
+  claim if not @has_in_front(point) { fails }
+
   bearing = @measure_in_front(point)
   match choice {
     :parallel => @to_parallel(point, bearing)
@@ -106,8 +127,12 @@ fn Camera.to_perspective(self, point: Vector, bearing: Bearing, angle: F64) -> C
 // Gives a point a new bearing and the camera a new lens, which together should leave the point
 // where it is on the screen. If the point gets deeper, far makes room for what's behind it.
 fn Camera.move_about(self, point: Vector, bearing: Bearing, lens: Lens) -> Camera fails MoveError {
+  claim if succeeds and not (bearing.depth < @setup.near) { result.keeps_in_place(self, point) }
+
   depth = bearing.depth
   far = if depth > @measure(point).depth { max(@setup.far, 2.0 * depth) } else { @setup.far }
+  prove if depth >= 0.0 { 2.0 * depth >= depth }
+  prove if @sees(point) { not (depth > far) }
   setup = Setup { ..@setup, eye: @eye_for(point, bearing), lens, far }
   finish_move(setup, point, @spot_of(point), depth)
 }
@@ -154,6 +179,14 @@ const max_drift = 1e-4
 // Makes the camera that a move has worked out, which should have the point at this spot and depth.
 // There's no spot for a point that belongs outside the viewport.
 fn finish_move(setup: Setup, point: Vector, spot: Spot?, depth: F64) -> Camera fails MoveError {
+  claim if succeeds {
+    identical(result.setup, Setup { ..setup, eye: result.setup.eye })
+  }
+
+  claim if succeeds and spot is some(place) and not (depth < setup.near or depth > setup.far) {
+    result.has_in_place(point, place.x, place.y)
+  }
+
   camera = moved_camera(setup)
   goal = spot else return camera
   if depth < setup.near or depth > setup.far { return camera }
@@ -167,8 +200,14 @@ fn finish_move(setup: Setup, point: Vector, spot: Spot?, depth: F64) -> Camera f
 // A point that belongs on one of the planes, like one that's dragged to the viewport's edge, is
 // rounded out of view half of the time. This shifts the eye by little more than it takes to see it.
 fn Camera.nudged_to_see(self, point: Vector) -> Camera fails MoveError {
+  claim if succeeds {
+    identical(result.setup, Setup { ..@setup, eye: result.setup.eye })
+  }
+
   var camera = self, step = 0.0
   for _ in 0..max_nudges {
+    invariant identical(camera.setup, Setup { ..@setup, eye: camera.setup.eye })
+
     if camera.sees(point) { return camera }
 
     miss = camera.miss(point)

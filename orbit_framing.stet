@@ -9,6 +9,10 @@ pub fn Camera.frame_for_orbiting(
   points: [Vector],
   margin: F64 = default_margin,
 ) -> (Camera, Vector) fails FramingError {
+  claim if succeeds { points.all(point => result.0.sees(point)) }
+  claim if succeeds { result.0.keeps_settings_of(self) }
+  claim if succeeds { identical(result.0.setup.direction, @setup.direction) }
+
   check_framable(points, margin)
 
   ball = Ball.around(points)
