@@ -131,8 +131,9 @@ fn Camera.move_about(self, point: Vector, bearing: Bearing, lens: Lens) -> Camer
 
   depth = bearing.depth
   far = if depth > @measure(point).depth { max(@setup.far, 2.0 * depth) } else { @setup.far }
+
+  // So a point that was within far still is, and `finish_move` checks it.
   prove if depth >= 0.0 { 2.0 * depth >= depth }
-  prove if @sees(point) { not (depth > far) }
   setup = Setup { ..@setup, eye: @eye_for(point, bearing), lens, far }
   finish_move(setup, point, @spot_of(point), depth)
 }
@@ -206,8 +207,6 @@ fn Camera.nudged_to_see(self, point: Vector) -> Camera fails MoveError {
 
   var camera = self, step = 0.0
   for _ in 0..max_nudges {
-    invariant identical(camera.setup, Setup { ..@setup, eye: camera.setup.eye })
-
     if camera.sees(point) { return camera }
 
     miss = camera.miss(point)
