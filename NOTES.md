@@ -62,3 +62,9 @@ None.
 - A move fails for a number that isn't finite or is beyond 1e100, or a camera that would be refused.
   It also fails if its point should be in view, and rounding would leave it over a ten-thousandth of
   the viewport's height from its place.
+- A move's point that belongs on one of the planes stays in view. The eye shifts by a rounding error
+  if it has to, or in a switch to parallel, the height does.
+- If the margin or near is too small to cover an orbit's rounding, framing for orbiting leaves that
+  much room instead. No room is enough for a field of view under about 1.4e-14 radians, so that's
+  refused unless the points coincide. Its refusals are all `FramingError`s.
+- An orbit leaves the setup's direction with a length of 1.

@@ -2,7 +2,7 @@
 
 Perspective and parallel cameras for Stet. Describe a camera and a viewport, and it projects points,
 turns screen positions into rays, classifies bounding boxes, clips polygons along with their
-vertices' data, and frames a set of points.
+vertices' data, and frames a set of points. It also orbits, pans, zooms and switches lens.
 
 Add it to your program with `stet add PATH_TO_THIS_FOLDER local/frustum`.
 
@@ -78,6 +78,72 @@ demo/main.stet is a small viewer that prints a picture of a town. Build it with
 - On one core, a million points take about 4 ms, a million boxes 10 ms, and a million triangles
   35 ms, or 300 ms if most of them have to be trimmed.
 
+## Moving the camera
+
+Each move returns a new camera, and works with both lenses.
+
+```stet
+import local/frustum { Camera, Setup, Viewport }
+import vectors { vec3 }
+
+fn main() {
+  start = Camera(Setup {
+    eye: vec3(0.0, 0.0, 10.0),
+    direction: vec3(0.0, 0.0, -1.0),
+    lens: :perspective(90.0.to_radians()),
+    near: 1.0,
+    far: 100.0,
+    viewport: Viewport { width: 800.0, height: 600.0 },
+  })
+
+  model = [vec3(1.0, 0.0, 0.0), vec3(7.0, 8.0, 0.0), vec3(2.0, 2.0, 0.0)]
+  (framed, pivot) = start.frame_for_orbiting(model)
+
+  // A drag turns the camera, and tilts it to look down on the model.
+  var camera = framed.orbit(pivot, 30.0.to_radians(), 20.0.to_radians())
+  Console.print("{model.all(point => camera.sees(point))}")  // true
+
+  // Another takes a point to the pointer, and the wheel zooms in on it.
+  grabbed = model[2]
+  camera = camera.pan(grabbed, 460.0, 270.0)
+  camera = camera.zoom(grabbed, 2.0)
+  camera = camera.switch_lens(grabbed, :parallel)  // Or :perspective(angle)
+
+  // A user can go further than an F64 can follow. If a move fails, keep the camera that you had.
+  camera = camera.zoom(grabbed, 1e30) catch _ { camera }
+  if camera.project(grabbed) is some(screen) {
+    Console.print("{screen.x.round()}, {screen.y.round()}")  // 460, 270
+  }
+}
+```
+
+| Call | What it does |
+|-|-|
+| `orbit(pivot, turn, tilt)` | Swings the eye and the direction about any point, by angles in radians. The turn is about the setup's up, counterclockwise seen from above. The tilt is about the camera's right, and a positive one looks further down. Tilting stops 1e-6 radians from straight down or up, and a camera that's already closer can only tilt away. |
+| `pan(point, x, y)` | Slides the eye across the view until the point lines up with a screen position, at the same depth. The position may be outside the viewport. |
+| `zoom(point, factor)` | Makes things at the point's depth look that many times as large. A parallel camera changes its height and slides. A perspective one moves along the line to the point, and stops coming closer when the point's depth is twice `near`. |
+| `switch_lens(point, choice)` | Keeps everything at the point's depth where it is on the screen. With `:parallel`, the eye stays. With `:perspective(angle)`, it moves along the direction. |
+| `frame_for_orbiting(points, margin)` | Returns a camera and a pivot, which is the middle of the points' axis-aligned box. The camera faces as before, and shows the smallest ball about the pivot that holds the points, centered and as large as the margin allows. A perspective eye keeps at least twice `near` from the ball. A parallel one puts the pivot at twice the sum of `near` and the radius, and keeps its height if the points coincide. |
+
+- When a zoom or a switch makes its point deeper, `far` goes back to twice that depth, if it's less.
+  Framing for orbiting does the same for the pivot's depth.
+- A point that belongs on one of the view's planes, like one that's panned to the viewport's edge,
+  stays in view. The camera gives way by a rounding error if it has to.
+- A camera remembers the pivot of the orbit that made it, so rounding doesn't add up over a run of
+  orbits about exactly the same point.
+- A move takes about 0.3 microseconds, and framing a million points for orbiting about 15 ms.
+
+`frame_for_orbiting` has `framing`'s default margin and its failures, where `:cannot_fit` also covers
+a pivot that can't be centered. The other moves fail with a `MoveError`:
+
+| Case | Why |
+|-|-|
+| `:bad_point`, `:bad_angle`, `:bad_position`, `:bad_factor` | A number isn't finite or is beyond 1e100, or the factor isn't over 0. |
+| `:not_in_front` | The point of a pan, zoom or switch is behind the camera, or level with a perspective eye. |
+| `:too_close` | A switch to a field of view would leave the point's depth at `near` or less. |
+| `:bad_camera(reason)` | The new camera would be refused, as for a bad field of view, or perspective with a `near` of 0. |
+| `:imprecise` | The point should be in view, and rounding would leave it out of view, or over a ten-thousandth of the viewport's height from its place. |
+
 ## What's proved
 
 These hold for the F64 arithmetic that really runs, with all of its rounding. "Visible" means what
@@ -104,6 +170,9 @@ These hold for the F64 arithmetic that really runs, with all of its rounding. "V
 - `clip` fails only for fewer than three vertices or a coordinate out of range.
 - Framing leaves the direction, up, the near plane, the viewport, the kind of lens and a field of
   view alone, and never pulls the far plane in.
+- **No move changes the viewport, `near` or the setup's up, or pulls `far` in.** A pan changes only
+  the eye, and an orbit only the eye and the direction. No other move changes the direction.
+- Pan, zoom and switch fail for a point that's behind the camera, or level with a perspective eye.
 
 ### Where the proofs stop
 
@@ -122,6 +191,11 @@ These hold for the F64 arithmetic that really runs, with all of its rounding. "V
 ## What's checked on every call
 
 - `framing` tests that its new camera sees every point, and fails if it can't make one that does.
+  So does `frame_for_orbiting`, which also tests that the pivot is centered.
+- Orbit, pan, zoom and switch test that their point is in its place, to a ten-thousandth of the
+  viewport's height, and fail if it isn't. It's proved that they can't skip this: if one succeeds, a
+  point that was visible is still visible and where it was, or under a pointer that's in the
+  viewport.
 - `clip` tests that each cut's position isn't behind the eye, which is what that proof rests on. One
   that is gets moved forward by its rounding error, or to the eye if that isn't enough. That the
   move is tiny is only tested.
@@ -141,3 +215,8 @@ These hold for the F64 arithmetic that really runs, with all of its rounding. "V
 - That rays and `unproject` undo `project`.
 - That framing succeeds, keeps its margin, centers the points, fits tightly, shows what lies between
   the points, and moves the far plane no more than it has to.
+- That the moves succeed, and put the eye, the lens and the far plane where this page says. Orbits
+  are compared with another library's rotations.
+- That no orbit takes a framed point out of view. That's tried over 100,000 orbits, at the origin
+  and 1e12 from it, and with margins and near planes that are smaller than rounding.
+- That the horizon stays level, and the picture never flips.
