@@ -1,7 +1,11 @@
 # Notes
 
 ## Open questions about the spec
-None.
+- **What's the rectangle of a box that reaches behind the camera?** The ticket gives all eight
+  corners a screen position, but rule 1 gives none to one that's behind. With perspective, such a
+  corner would also land on the wrong side, and break rule 11. So only the part of the box that's in
+  front counts. Should a parallel camera count the corners behind it anyway? That would keep rule
+  11, but could frame a part of the screen where all that there is of the box is behind the camera.
 
 ## Rules that must always hold
 1. Nothing behind the camera is ever given a screen position, not even a cut that's been rounded.
@@ -18,17 +22,27 @@ None.
 9. Once I've framed points for orbiting with a margin, no orbit about that pivot takes any of them
    out of view.
 10. However long I orbit, the horizon stays level and the picture never turns upside down.
+11. If I can see a point of a box, the box has a rectangle, and that point's screen position is
+    within it.
+12. A rectangle never reaches outside the viewport.
 
 ## Other rules that a user would notice
 - `near` must be over 0 for a perspective lens. It may be 0 for a parallel one, but never negative.
 - An `up` within 1e-12 radians of the direction's line is refused, and no other is guessed.
-- A point that's in front of the camera, but out of view, gets no screen position.
+- A point that's in front of the camera, but out of view, gets no screen position. It still counts
+  toward a box's rectangle, where it would land if the view had no bounds.
 - A depth is the distance in front of the eye, along the camera's direction and in world units.
 - `sees` needn't accept a point that's on a plane. Rounding puts about half of all cuts' positions
   and rays' origins just outside, so clipping a polygon again often adds vertices.
 - `project` and `sees` treat a point that isn't finite as out of view. `classify` calls a box with
   such a corner `:partial`. `clip`, `framing`, `ray` and `unproject` fail on such a number.
 - A box is only `:outside` if it misses a plane by more than rounding could explain.
+- A box's rectangle is the smallest that holds its corners, trimmed to the viewport. A box that's
+  `:outside`, or whose rectangle misses the viewport, has none. One that only touches the viewport's
+  edge has one with no width or height. A coordinate that isn't finite or is beyond 1e100 fails.
+- A box with a corner behind the camera, or level with a perspective eye, is cut first, and gets the
+  rectangle of what's left. A parallel camera cuts it level with the eye, and a perspective one a
+  thousandth of near in front of the eye.
 - `clip` refuses fewer than three vertices. A polygon that only touches the view comes back empty,
   or as an outline with no area.
 - A concave polygon that's cut into pieces comes back as one outline, joined along the planes that
