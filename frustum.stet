@@ -13,6 +13,7 @@ part rays
 part boxes
 part box_proofs
 part culling_proofs
+part rectangles
 part cuts
 part polygons
 part spurs

@@ -1,0 +1,107 @@
+// The rectangle that a box takes up on the screen.
+//
+// `project` rounds each point differently, so one in the middle of an edge can land just beyond
+// both of its ends. Each corner is therefore given an extent, with room for that rounding. A point
+// of the box is an average of the corners, so its place is an average of places in their extents,
+// and it lands between them.
+part of frustum
+
+// These are in the viewport's units, and aren't rounded to pixels.
+pub data ScreenRectangle { left: F64, top: F64, right: F64, bottom: F64 }
+
+pub data BadBox {}
+
+BadBox is Shown {
+  fn text(self) -> Text { "the box's coordinates must be within 1e100 of 0" }
+}
+
+// Returns the smallest rectangle that holds a box's corners, even those that are out of view,
+// trimmed to the viewport. Rounding may make it larger by a hair. It's none if the box is outside,
+// or if the rectangle misses the viewport. The box is given as it is to `classify`.
+pub fn Camera.screen_rectangle(self, corner: Vector, opposite: Vector) -> ScreenRectangle?
+    fails BadBox {
+  if not (is_in_range(corner) and is_in_range(opposite)) { fail BadBox {} }
+  if @classify(corner, opposite) == :outside { return none }
+
+  (a, b) = (corner - @setup.eye, opposite - @setup.eye)
+  depths = dot_range(@forward, a, b)
+  if not @is_in_front(depths.high) { return none }
+
+  // A corner that's behind has no position, so the box could cover any part of the viewport.
+  if not @is_in_front(depths.low) {
+    return @setup.viewport.within(Gaps { left: 0.0, right: 0.0, top: 0.0, bottom: 0.0 })
+  }
+
+  var gaps = Gaps {}
+  for index in 0..8 { gaps.make_room_for(@extent_around(corner_at(index, a, b))) }
+  @setup.viewport.within(gaps)
+}
+
+// Whether there's anywhere on the screen for a point at this depth, if the view has no bounds.
+fn Camera.is_in_front(self, depth: F64) -> Bool {
+  depth > 0.0 or (depth == 0.0 and @setup.lens is :parallel(_))
+}
+
+// Each of the index's three bits chooses a or b for one axis.
+fn corner_at(index: Int, a: Vector, b: Vector) -> Vector {
+  vec3(
+    if (index & 1) == 0 { a.x } else { b.x },
+    if (index & 2) == 0 { a.y } else { b.y },
+    if (index & 4) == 0 { a.z } else { b.z },
+  )
+}
+
+fn Camera.extent_around(self, from_eye: Vector) -> Extent {
+  Extent {
+    left: @sides.left.range_around(from_eye),
+    right: @sides.right.range_around(from_eye),
+    top: @sides.top.range_around(from_eye),
+    bottom: @sides.bottom.range_around(from_eye),
+    depth: Plane { inward: @forward, clearance_of_eye: 0.0 }.range_around(from_eye),
+  }
+}
+
+// Rounding moves a clearance by up to 2 epsilons of the size of its terms. This leaves room for
+// that at the corner and at a point of the box, and for terms that underflow.
+fn Plane.range_around(self, from_eye: Vector) -> Range {
+  size = @inward.abs().dot(from_eye.abs()) + @clearance_of_eye
+  room = 8.0 * F64.epsilon() * (size + F64.smallest_normal())
+  clearance = @clearance(from_eye)
+  Range { low: clearance - room, high: clearance + room }
+}
+
+// The share of the viewport that's left empty at each of its sides. That's infinite if there's
+// nothing on the screen until past the opposite side.
+data Gaps {
+  left: F64 = F64.infinity(),
+  right: F64 = F64.infinity(),
+  top: F64 = F64.infinity(),
+  bottom: F64 = F64.infinity(),
+}
+
+fn Gaps.make_room_for(edit self, extent: Extent) {
+  @left = min(@left, least_gap(extent.left, extent.right))
+  @right = min(@right, least_gap(extent.right, extent.left))
+  @top = min(@top, least_gap(extent.top, extent.bottom))
+  @bottom = min(@bottom, least_gap(extent.bottom, extent.top))
+}
+
+// The least gap at one side, given the clearances from that side and from the opposite one.
+fn least_gap(before: Range, after: Range) -> F64 {
+  if before.low <= 0.0 { return 0.0 }
+  if after.high < 0.0 { return F64.infinity() }
+
+  // `share` rounds too, both here and in `project`.
+  max(share(before.low, after.high) - 4.0 * F64.epsilon(), 0.0)
+}
+
+fn Viewport.within(self, gaps: Gaps) -> ScreenRectangle? {
+  if not [gaps.left, gaps.right, gaps.top, gaps.bottom].all(gap => gap <= 1.0) { return none }
+
+  ScreenRectangle {
+    left: @x + @width * gaps.left,
+    top: @y + @height * gaps.top,
+    right: @x + @width * (1.0 - gaps.right),
+    bottom: @y + @height * (1.0 - gaps.bottom),
+  }
+}

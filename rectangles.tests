@@ -1,0 +1,147 @@
+import random
+import ./fixtures { bad_numbers, depth_of, random_camera, random_vector, setup_a, setup_b }
+
+// This compares the left, top, right and bottom to six places.
+fn Camera.frames(self, corner: Vector, opposite: Vector, sides: [F64; 4]) -> Bool {
+  ScreenRectangle { left, top, right, bottom } =
+    @screen_rectangle(corner, opposite) else return false
+  every i, side in [left, top, right, bottom] { side.is_near(sides[i], 0.5e-6) }
+}
+
+test "a box in view has the rectangle of its corners, whichever two are given" {
+  (corner, opposite) =
+    each((vec3(-1.0, -1.0, 0.0), vec3(2.0, 1.0, 5.0)), (vec3(2.0, -1.0, 5.0), vec3(-1.0, 1.0, 0.0)))
+
+  expect Camera(setup_a()).frames(corner, opposite, [340.0, 240.0, 520.0, 360.0])
+  expect Camera(setup_b()).frames(corner, opposite, [370.0, 270.0, 460.0, 330.0])
+}
+
+test "a rectangle moves with the viewport" {
+  (corner, opposite) = (vec3(2.0, 1.0, 0.0), vec3(4.0, 3.0, 5.0))
+  expect Camera(setup_a()).frames(corner, opposite, [460.0, 120.0, 640.0, 270.0])
+
+  viewport = Viewport { ..setup_a().viewport, x: 100.0, y: 50.0 }
+  moved = Camera(Setup { ..setup_a(), viewport })
+  expect moved.frames(corner, opposite, [560.0, 170.0, 740.0, 320.0])
+}
+
+test "a rectangle is trimmed at the viewport's edge" {
+  (corner, opposite) = (vec3(10.0, -1.0, 0.0), vec3(20.0, 1.0, 5.0))
+  expect Camera(setup_a()).frames(corner, opposite, [700.0, 240.0, 800.0, 360.0])
+  expect Camera(setup_b()).frames(corner, opposite, [700.0, 270.0, 800.0, 330.0])
+}
+
+test "a wall with no corner in view fills the viewport" {
+  camera = Camera(each(setup_a(), setup_b()))
+  half = each(500.0, 1e100)
+  expect camera.screen_rectangle(vec3(-half, -half, -1.0), vec3(half, half, 0.0))
+    == ScreenRectangle { left: 0.0, top: 0.0, right: 800.0, bottom: 600.0 }
+}
+
+test "corners beyond far count" {
+  (corner, opposite) = (vec3(2.0, 1.0, -190.0), vec3(4.0, 3.0, 0.0))
+  expect Camera(setup_a()).frames(corner, opposite, [403.0, 210.0, 520.0, 298.5])
+  expect Camera(setup_b()).frames(corner, opposite, [460.0, 210.0, 520.0, 270.0])
+}
+
+test "corners closer than near count, however close" {
+  depth = each(0.5, 1.0.ldexp(-30))
+  (corner, opposite) = (vec3(0.0, 0.0, 0.0), vec3(depth, depth / 2.0, 10.0 - depth))
+  expect Camera(setup_a()).frames(corner, opposite, [400.0, 150.0, 700.0, 300.0])
+}
+
+test "a turned camera frames a cube" {
+  (eye, direction) = (vec3(6.0, 0.0, 8.0), vec3(-6.0, 0.0, -8.0))
+  (corner, opposite) = (vec3(-1.0, -1.0, -1.0), vec3(1.0, 1.0, 1.0))
+  a = Camera(Setup { ..setup_a(), eye, direction })
+  b = Camera(Setup { ..setup_b(), eye, direction })
+  expect a.frames(corner, opposite, [357.142857, 265.116279, 441.176471, 334.883721])
+  expect b.frames(corner, opposite, [358.0, 270.0, 442.0, 330.0])
+}
+
+test "a single point has a rectangle, and so has a box that only touches the viewport's edge" {
+  camera = Camera(each(setup_a(), setup_b()))
+  expect camera.frames(vec3(4.0, 0.0, 0.0), vec3(4.0, 0.0, 0.0), [520.0, 300.0, 520.0, 300.0])
+  expect camera.frames(vec3(0.0, 10.0, 0.0), vec3(4.0, 20.0, 0.0), [400.0, 0.0, 520.0, 0.0])
+}
+
+test "a box that's outside has no rectangle" {
+  camera = Camera(each(setup_a(), setup_b()))
+  expect camera.screen_rectangle(vec3(30.0, -1.0, 0.0), vec3(40.0, 1.0, 5.0)) is none
+  expect camera.screen_rectangle(vec3(-1.0, -1.0, -200.0), vec3(1.0, 1.0, -150.0)) is none
+  expect camera.screen_rectangle(vec3(-1.0, -1.0, 9.25), vec3(1.0, 1.0, 9.75)) is none
+}
+
+// These are so long that `classify` can't tell their distance from the view from rounding.
+test "a partial box has no rectangle if it misses the viewport or is behind the camera" {
+  camera = Camera(each(setup_a(), setup_b()))
+  (outward, start) = each(
+    (vec3(1.0, 0.0, 0.0), 30.0),
+    (vec3(-1.0, 0.0, 0.0), 30.0),
+    (vec3(0.0, 1.0, 0.0), 30.0),
+    (vec3(0.0, -1.0, 0.0), 30.0),
+    (vec3(0.0, 0.0, 1.0), 11.0),
+  )
+
+  expect camera.classify(outward * start, outward * 1e100) == :partial
+  expect camera.screen_rectangle(outward * start, outward * 1e100) is none
+}
+
+test "a box's far end doesn't blur its near one" {
+  (corner, opposite) = (vec3(2.0, 1.0, 0.0), vec3(1e100, 3.0, -1e100))
+  expect Camera(setup_a()).frames(corner, opposite, [400.0, 210.0, 800.0, 300.0])
+  expect Camera(setup_b()).frames(corner, opposite, [460.0, 210.0, 800.0, 270.0])
+}
+
+test "a box with a coordinate that's out of range is refused" {
+  camera = Camera(each(setup_a(), setup_b()))
+  for bad in bad_numbers() + [2e100] {
+    for corner in [vec3(bad, 0.0, 0.0), vec3(0.0, bad, 0.0), vec3(0.0, 0.0, bad)] {
+      expect camera.screen_rectangle(corner, vec3(1.0, 1.0, 1.0)) fails BadBox {}
+      expect camera.screen_rectangle(vec3(1.0, 1.0, 1.0), corner) fails BadBox {}
+    }
+  }
+
+  expect "{BadBox {}}" == "the box's coordinates must be within 1e100 of 0"
+}
+
+// Where a point lands if the view has no bounds, worked out from the setup by trigonometry.
+fn landing(camera: Camera, point: Vector) -> Vec2<F64> {
+  Setup { eye, lens, viewport, .. } = camera.setup
+  height = match lens {
+    :perspective(angle) => 2.0 * depth_of(camera, point) * (angle / 2.0).tan()
+    :parallel(height) => height
+  }
+
+  middle = vec2(viewport.x + viewport.width / 2.0, viewport.y + viewport.height / 2.0)
+  across = vec2(camera.right.dot(point - eye), -camera.up.dot(point - eye))
+  middle + across * (viewport.height / height)
+}
+
+// The sides of the smallest rectangle that holds the points, trimmed to the viewport.
+fn plain_sides(camera: Camera, points: [Vector]) -> [F64; 4]? {
+  Viewport { x, y, width, height } = camera.setup.viewport
+  xs = points.map(point => landing(camera, point).x)
+  ys = points.map(point => landing(camera, point).y)
+  (left, right) = (max(try xs.min(), x), min(try xs.max(), x + width))
+  (top, bottom) = (max(try ys.min(), y), min(try ys.max(), y + height))
+  if left <= right and top <= bottom { [left, top, right, bottom] } else { none }
+}
+
+test "a rectangle is the one that plain geometry gives" (seed: Int) {
+  var rng = random.new(seed)
+  camera = random_camera(edit rng)
+  for _ in 0..20 {
+    corner = random_vector(edit rng, 8.0)
+    size = random_vector(edit rng, 5.0)
+    corners = List.filled_by(8, i => corner + size * vec3(F64(i % 2), F64(i / 2 % 2), F64(i / 4)))
+    if corners.any(point => depth_of(camera, point) <= 0.0) { continue }
+
+    is_outside = camera.classify(corner, corner + size) == :outside
+    if not is_outside and plain_sides(camera, corners) is some(sides) {
+      expect camera.frames(corner, corner + size, sides)
+    } else {
+      expect camera.screen_rectangle(corner, corner + size) is none
+    }
+  }
+}
