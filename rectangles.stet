@@ -18,6 +18,9 @@ BadBox is Shown {
 // Returns the smallest rectangle that holds a box's corners, even those that are out of view,
 // trimmed to the viewport. Rounding may make it larger by a hair. It's none if the box is outside,
 // or if the rectangle misses the viewport. The box is given as it is to `classify`.
+//
+// Nothing behind the camera has a screen position, so a box that reaches there gets the rectangle
+// of the part that's in front.
 pub fn Camera.screen_rectangle(self, corner: Vector, opposite: Vector) -> ScreenRectangle?
     fails BadBox {
   if not (is_in_range(corner) and is_in_range(opposite)) { fail BadBox {} }
@@ -27,19 +30,56 @@ pub fn Camera.screen_rectangle(self, corner: Vector, opposite: Vector) -> Screen
   depths = dot_range(@forward, a, b)
   if not @is_in_front(depths.high) { return none }
 
-  // A corner that's behind has no position, so the box could cover any part of the viewport.
-  if not @is_in_front(depths.low) {
-    return @setup.viewport.within(Gaps { left: 0.0, right: 0.0, top: 0.0, bottom: 0.0 })
-  }
-
-  var gaps = Gaps {}
-  for index in 0..8 { gaps.make_room_for(@extent_around(corner_at(index, a, b))) }
+  gaps = if @is_in_front(depths.low) { @gaps_around(a, b) } else { @gaps_in_front(a, b) }
   @setup.viewport.within(gaps)
 }
 
 // Whether there's anywhere on the screen for a point at this depth, if the view has no bounds.
 fn Camera.is_in_front(self, depth: F64) -> Bool {
   depth > 0.0 or (depth == 0.0 and @setup.lens is :parallel(_))
+}
+
+// a and b are the box's corners, relative to the eye.
+fn Camera.gaps_around(self, a: Vector, b: Vector) -> Gaps {
+  var gaps = Gaps {}
+  for index in 0..8 { gaps.make_room_for(@extent_around(corner_at(index, a, b))) }
+  gaps
+}
+
+// Cuts off what's behind the camera. That leaves the corners in front, and a new one on each edge
+// that runs from one of those to one that's behind.
+fn Camera.gaps_in_front(self, a: Vector, b: Vector) -> Gaps {
+  // Level with a perspective eye, a cut would have no position. Anywhere short of near hides
+  // nothing, and this close, the frame doesn't jump as a corner passes the eye.
+  depth = if @setup.lens is :perspective(_) { @setup.near / 1000.0 } else { 0.0 }
+
+  var gaps = Gaps {}
+  for index in 0..8 {
+    corner = corner_at(index, a, b)
+    if @depth_around(corner).high < depth { continue }
+
+    gaps.make_room_for(@extent_around(corner))
+    for bit in [1, 2, 4] {
+      neighbor = corner_at(index ^ bit, a, b)
+      if @depth_around(neighbor).high < depth {
+        gaps.make_room_for(@extent_around(@cut_box_edge(corner, neighbor, depth)))
+      }
+    }
+  }
+
+  gaps
+}
+
+// Where an edge along one of the world's axes reaches a depth, or just behind that. It isn't
+// blended from the ends, so it keeps its precision however far away they are.
+fn Camera.cut_box_edge(self, front: Vector, back: Vector, depth: F64) -> Vector {
+  axis = (front - back).map(x => if x == 0.0 { 0.0 } else { 1.0 })
+  (start, end) = (axis.dot(front), axis.dot(back))
+  foot = front - axis * start
+  along = (depth - @depth_around(foot).high) / axis.dot(@forward)
+
+  // On an edge that's almost level with the eye, rounding can put that past either end.
+  foot + axis * along.clamp(min(start, end), max(start, end))
 }
 
 // Each of the index's three bits chooses a or b for one axis.
@@ -57,12 +97,16 @@ fn Camera.extent_around(self, from_eye: Vector) -> Extent {
     right: @sides.right.range_around(from_eye),
     top: @sides.top.range_around(from_eye),
     bottom: @sides.bottom.range_around(from_eye),
-    depth: Plane { inward: @forward, clearance_of_eye: 0.0 }.range_around(from_eye),
+    depth: @depth_around(from_eye),
   }
 }
 
+fn Camera.depth_around(self, from_eye: Vector) -> Range {
+  Plane { inward: @forward, clearance_of_eye: 0.0 }.range_around(from_eye)
+}
+
 // Rounding moves a clearance by up to 2 epsilons of the size of its terms. This leaves room for
-// that at the corner and at a point of the box, and for terms that underflow.
+// that at the corner, at a cut and at a point of the box, and for terms that underflow.
 fn Plane.range_around(self, from_eye: Vector) -> Range {
   size = @inward.abs().dot(from_eye.abs()) + @clearance_of_eye
   room = 8.0 * F64.epsilon() * (size + F64.smallest_normal())

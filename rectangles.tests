@@ -1,5 +1,7 @@
 import random
-import ./fixtures { bad_numbers, depth_of, random_camera, random_vector, setup_a, setup_b }
+import ./fixtures {
+  bad_numbers, depth_of, mix_vectors, random_camera, random_vector, setup_a, setup_b,
+}
 
 // This compares the left, top, right and bottom to six places.
 fn Camera.frames(self, corner: Vector, opposite: Vector, sides: [F64; 4]) -> Bool {
@@ -105,6 +107,65 @@ test "a box with a coordinate that's out of range is refused" {
   expect "{BadBox {}}" == "the box's coordinates must be within 1e100 of 0"
 }
 
+test "a box that runs past the eye is framed on its own side of the screen" {
+  (corner, opposite) = (vec3(2.0, 1.0, 0.0), vec3(4.0, 3.0, each(10.0, 20.0, 1e100)))
+  expect Camera(setup_a()).frames(corner, opposite, [460.0, 0.0, 800.0, 270.0])
+  expect Camera(setup_b()).frames(corner, opposite, [460.0, 210.0, 520.0, 270.0])
+}
+
+test "a frame doesn't jump as a corner passes the eye" {
+  back = 10.0 + each(-0.1, -1e-9, 0.0, 1e-9, 0.1)
+  (corner, opposite) = (vec3(2.0, -0.5, 0.0), vec3(4.0, 0.5, back))
+  expect Camera(setup_a()).frames(corner, opposite, [460.0, 0.0, 800.0, 600.0])
+}
+
+test "a box around the eye fills the viewport" {
+  camera = Camera(each(setup_a(), setup_b()))
+  half = each(50.0, 1e100)
+  expect camera.frames(vec3(-half, -half, -half), vec3(half, half, half), [0.0, 0.0, 800.0, 600.0])
+}
+
+test "a floor that runs under the eye, or up to it, is framed from its far edge down" {
+  camera = Camera(setup_a())
+  corner = vec3(-1e6, -3.0, -10.0)
+  expect camera.frames(corner, vec3(1e6, -2.0, 1e6), [0.0, 330.0, 800.0, 600.0])
+  expect camera.frames(corner, vec3(1e6, 0.0, 20.0), [0.0, 300.0, 800.0, 600.0])
+}
+
+test "what's behind a parallel camera adds nothing to a rectangle" {
+  camera = Camera(Setup { ..setup_b(), direction: vec3(3.0, 0.0, -4.0) })
+
+  // This rod passes through the eye, so its back end would land to the right of the middle.
+  back = vec3(0.0, 0.0, each(10.0, 15.0, 1e100))
+  expect camera.frames(vec3(0.0, 0.0, 0.0), back, [220.0, 300.0, 400.0, 300.0])
+
+  // This one only crosses the viewport behind the camera.
+  (corner, opposite) = (vec3(-20.0, 0.0, -20.0), vec3(-20.0, 0.0, 40.0))
+  expect camera.classify(corner, opposite) == :partial
+  expect camera.screen_rectangle(corner, opposite) is none
+}
+
+test "a box that's level with the eye only has a rectangle with a parallel lens" {
+  (corner, opposite) = (vec3(2.0, 1.0, 10.0), vec3(1e100, 3.0, 10.0))
+  expect Camera(setup_a()).screen_rectangle(corner, opposite) is none
+  expect Camera(Setup { ..setup_b(), near: 0.0 })
+    .frames(corner, opposite, [460.0, 210.0, 800.0, 270.0])
+}
+
+test "a cut keeps its precision however far away the edge's ends are" {
+  (corner, opposite) = (vec3(2.0, 1.0, -1e100), vec3(4.0, 3.0, 1e100))
+  expect Camera(setup_a()).frames(corner, opposite, [400.0, 0.0, 800.0, 300.0])
+  expect Camera(setup_b()).frames(corner, opposite, [460.0, 210.0, 520.0, 270.0])
+}
+
+test "a cut isn't lost when it's too small a fraction of its edge for an F64" {
+  camera = Camera(Setup { ..setup_a(), eye: vec3(0.0, 0.0, 0.0), near: 1e-251 })
+  (corner, opposite) = (vec3(1e-251, 0.0, -1e-250), vec3(1e-251, 0.0, 1e100))
+  screen = camera.project(vec3(1e-251, 0.0, -2e-251)) else never
+  expect camera.screen_rectangle(corner, opposite) is some(rectangle)
+    and rectangle.left <= screen.x <= rectangle.right
+}
+
 // Where a point lands if the view has no bounds, worked out from the setup by trigonometry.
 fn landing(camera: Camera, point: Vector) -> Vec2<F64> {
   Setup { eye, lens, viewport, .. } = camera.setup
@@ -128,6 +189,18 @@ fn plain_sides(camera: Camera, points: [Vector]) -> [F64; 4]? {
   if left <= right and top <= bottom { [left, top, right, bottom] } else { none }
 }
 
+// If any corner is behind the camera, this cuts the line between each pair, be it an edge or not.
+fn part_in_front(camera: Camera, corners: [Vector]) -> List<Vector> {
+  if corners.all(point => depth_of(camera, point) > 0.0) { return copy corners }
+
+  limit = if camera.setup.lens is :parallel(_) { 0.0 } else { 0.001 * camera.setup.near }
+  kept = corners.filter(point => depth_of(camera, point) >= limit)
+  lost = corners.filter(point => depth_of(camera, point) < limit)
+  kept + kept.flat_map(a => lost.map(b => {
+    mix_vectors(a, b, (depth_of(camera, a) - limit) / (depth_of(camera, a) - depth_of(camera, b)))
+  }))
+}
+
 test "a rectangle is the one that plain geometry gives" (seed: Int) {
   var rng = random.new(seed)
   camera = random_camera(edit rng)
@@ -135,10 +208,8 @@ test "a rectangle is the one that plain geometry gives" (seed: Int) {
     corner = random_vector(edit rng, 8.0)
     size = random_vector(edit rng, 5.0)
     corners = List.filled_by(8, i => corner + size * vec3(F64(i % 2), F64(i / 2 % 2), F64(i / 4)))
-    if corners.any(point => depth_of(camera, point) <= 0.0) { continue }
-
     is_outside = camera.classify(corner, corner + size) == :outside
-    if not is_outside and plain_sides(camera, corners) is some(sides) {
+    if not is_outside and plain_sides(camera, part_in_front(camera, corners)) is some(sides) {
       expect camera.frames(corner, corner + size, sides)
     } else {
       expect camera.screen_rectangle(corner, corner + size) is none
