@@ -14,6 +14,7 @@ part boxes
 part box_proofs
 part culling_proofs
 part rectangles
+part rectangle_proofs
 part cuts
 part polygons
 part spurs
@@ -102,6 +103,7 @@ pub type Camera {
 }
   claim 0.0 <= @setup.near < @setup.far <= max_magnitude
   claim if @setup.lens is :perspective(_) { @setup.near > 0.0 }
+  claim @setup.viewport.is_valid()
 
 pub fn Camera.new(setup: Setup) -> Camera fails SetupError {
   claim if succeeds { identical(result.setup, setup) }

@@ -23,14 +23,39 @@ BadBox is Shown {
 // of the part that's in front.
 pub fn Camera.screen_rectangle(self, corner: Vector, opposite: Vector) -> ScreenRectangle?
     fails BadBox {
+  claim fails == not (is_in_range(corner) and is_in_range(opposite))
+  claim if succeeds and @classify(corner, opposite) == :outside { result is none }
+
+  // A rectangle never reaches outside the viewport.
+  claim if succeeds and result is some(rectangle) { @setup.viewport.surrounds(rectangle) }
+
+  // A box that's wholly behind the camera has no rectangle.
+  claim if succeeds and @has_box_behind(corner, opposite) { result is none }
+
+  // A box that's wholly in front has one if any of its points is visible.
+  claim if succeeds and @has_box_in_front(corner, opposite) {
+    every point: Vector {
+      if is_in_box(point, corner, opposite) and @sees(point) { result is not none }
+    }
+  }
+
   if not (is_in_range(corner) and is_in_range(opposite)) { fail BadBox {} }
   if @classify(corner, opposite) == :outside { return none }
 
   (a, b) = (corner - @setup.eye, opposite - @setup.eye)
   depths = dot_range(@forward, a, b)
+  proof depths_are_at_corners(self, corner, opposite)
   if not @is_in_front(depths.high) { return none }
 
   gaps = if @is_in_front(depths.low) { @gaps_around(a, b) } else { @gaps_in_front(a, b) }
+  prove every point: Vector {
+    if @is_in_front(depths.low) and is_in_box(point, corner, opposite) and @sees(point) {
+      gaps.leave_room()
+    }
+  } by {
+    visible_point_leaves_room(self, point, corner, opposite)
+  }
+
   @setup.viewport.within(gaps)
 }
 
@@ -41,8 +66,16 @@ fn Camera.is_in_front(self, depth: F64) -> Bool {
 
 // a and b are the box's corners, relative to the eye.
 fn Camera.gaps_around(self, a: Vector, b: Vector) -> Gaps {
+  claim every index in 0..8 { result.have_room_for(@extent_around(corner_at(index, a, b))) }
+
   var gaps = Gaps {}
-  for index in 0..8 { gaps.make_room_for(@extent_around(corner_at(index, a, b))) }
+  for index in 0..8 {
+    invariant gaps.are_numbers()
+    invariant every done in 0..index { gaps.have_room_for(@extent_around(corner_at(done, a, b))) }
+
+    gaps.make_room_for(@extent_around(corner_at(index, a, b)))
+  }
+
   gaps
 }
 
@@ -108,7 +141,9 @@ fn Camera.depth_around(self, from_eye: Vector) -> Range {
 // Rounding moves a clearance by up to 2 epsilons of the size of its terms. This leaves room for
 // that at the corner, at a cut and at a point of the box, and for terms that underflow.
 fn Plane.range_around(self, from_eye: Vector) -> Range {
-  size = @inward.abs().dot(from_eye.abs()) + @clearance_of_eye
+  claim if result.high < 0.0 { @clearance(from_eye) < 0.0 }
+
+  size = @inward.abs().dot(from_eye.abs()) + @clearance_of_eye.abs()
   room = 8.0 * F64.epsilon() * (size + F64.smallest_normal())
   clearance = @clearance(from_eye)
   Range { low: clearance - room, high: clearance + room }
@@ -132,15 +167,23 @@ fn Gaps.make_room_for(edit self, extent: Extent) {
 
 // The least gap at one side, given the clearances from that side and from the opposite one.
 fn least_gap(before: Range, after: Range) -> F64 {
+  claim result >= 0.0
+  claim result <= 1.0 or after.high < 0.0
+
   if before.low <= 0.0 { return 0.0 }
   if after.high < 0.0 { return F64.infinity() }
 
   // `share` rounds too, both here and in `project`.
-  max(share(before.low, after.high) - 4.0 * F64.epsilon(), 0.0)
+  (share(before.low, after.high) - 4.0 * F64.epsilon()).max_ignoring_nan(0.0)
 }
 
 fn Viewport.within(self, gaps: Gaps) -> ScreenRectangle? {
-  if not [gaps.left, gaps.right, gaps.top, gaps.bottom].all(gap => gap <= 1.0) { return none }
+  claim if @is_valid() and result is some(rectangle) { @surrounds(rectangle) }
+  claim (result is not none) == gaps.leave_room()
+
+  if not [gaps.left, gaps.right, gaps.top, gaps.bottom].all(gap => 0.0 <= gap <= 1.0) {
+    return none
+  }
 
   ScreenRectangle {
     left: @x + @width * gaps.left,
