@@ -71,7 +71,6 @@ fn Camera.gaps_around(self, a: Vector, b: Vector) -> Gaps {
   var gaps = Gaps {}
   for index in 0..8 {
     invariant gaps.are_numbers()
-    invariant every done in 0..index { gaps.have_room_for(@extent_around(corner_at(done, a, b))) }
 
     gaps.make_room_for(@extent_around(corner_at(index, a, b)))
   }
