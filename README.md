@@ -1,8 +1,9 @@
 # frustum
 
 Perspective and parallel cameras for Stet. Describe a camera and a viewport, and it projects points,
-turns screen positions into rays, classifies bounding boxes, clips polygons along with their
-vertices' data, and frames a set of points. It also orbits, pans, zooms and switches lens.
+turns screen positions into rays, classifies bounding boxes and finds their rectangles on the screen,
+clips polygons along with their vertices' data, and frames a set of points. It also orbits, pans,
+zooms and switches lens.
 
 Add it to your program with `stet add PATH_TO_THIS_FOLDER local/frustum`.
 
@@ -55,6 +56,7 @@ demo/main.stet is a small viewer that prints a picture of a town. Build it with
 | `unproject(screen)` | Returns the world point at a screen position and depth. |
 | `ray(x, y)` | Returns the ray through a screen position, from the near plane to the far one. |
 | `classify(corner, opposite)` | Says whether an axis-aligned box is `:inside`, `:outside` or `:partial`. A box that's out of view can be `:partial` too, if no one plane has all of it outside. |
+| `screen_rectangle(corner, opposite)` | Returns the left, top, right and bottom of the part of the viewport that an axis-aligned box takes up, or none. See below. |
 | `clip(polygon, blend)` | Returns the visible part, with each vertex's position, attributes and screen point. It's empty if there's none. |
 | `framing(points, margin)` | Returns a camera that faces the same way and shows all of the points, as large as its near plane allows. The margin is the share of the viewport left empty at each edge, and is 0.05 unless you set it. |
 
@@ -77,6 +79,47 @@ demo/main.stet is a small viewer that prints a picture of a town. Build it with
   about 1e-13 of their coordinates. They're still all in view.
 - On one core, a million points take about 4 ms, a million boxes 10 ms, and a million triangles
   35 ms, or 300 ms if most of them have to be trimmed.
+
+## A box's rectangle on the screen
+
+Use `screen_rectangle` to draw a frame around an object, hang a label over it, or redraw just the
+part of the screen that it covers.
+
+```stet
+import local/frustum { Camera, Setup, Viewport }
+import vectors { vec3 }
+
+fn main() {
+  camera = Camera(Setup {
+    eye: vec3(0.0, 0.0, 10.0),
+    direction: vec3(0.0, 0.0, -1.0),
+    lens: :perspective(90.0.to_radians()),
+    near: 1.0,
+    far: 100.0,
+    viewport: Viewport { width: 800.0, height: 600.0 },
+  })
+
+  // This box runs over the viewport's right edge.
+  if camera.screen_rectangle(vec3(10.0, -1.0, 0.0), vec3(20.0, 1.0, 5.0)) is some(frame) {
+    Console.print("{frame.left.round()}, {frame.top.round()}")  // 700, 240
+    Console.print("{frame.right.round()}, {frame.bottom.round()}")  // 800, 360
+  }
+}
+```
+
+- It's the smallest rectangle that holds the box's eight corners, trimmed to the viewport. A corner
+  that's out of view lands where it would if the view had no bounds. The sides aren't rounded to
+  pixels, and a flat box's or a point's rectangle may have no width or height.
+- A corner that's behind the camera has no position, and nor has one that's level with a perspective
+  eye. A box with such a corner is cut, and gets the rectangle of the part in front. A parallel
+  camera cuts it level with the eye, and a perspective one a thousandth of `near` in front of it.
+- It's none if the box is `:outside`, or its rectangle misses the viewport. A box that's out of view
+  can still have one.
+- It fails with `BadBox` for a coordinate that isn't finite or is beyond 1e100.
+- To cover rounding, each corner is given room of about 2e-15 of its distance from the eye. That's
+  usually far less than a pixel, but a turned camera can give the whole viewport to a floor that's
+  over 1e15 times as wide as the eye is high.
+- A million boxes take about 100 ms, or 450 ms if they all reach behind the camera.
 
 ## Moving the camera
 
@@ -158,6 +201,10 @@ These hold for the F64 arithmetic that really runs, with all of its rounding. "V
 - **Boxes aren't just called `:partial`.** One is `:outside` if its eight corners all miss the same
   plane by more than 1e-14 of the numbers that go into measuring them. It's `:inside` if they're all
   visible, and measuring them doesn't overflow. One with a corner that isn't finite is `:partial`.
+- **A box's rectangle never reaches outside the viewport.**
+- A box has no rectangle if it's `:outside`, or wholly behind the camera. One that's wholly in front
+  has one if any of its points is visible. `screen_rectangle` fails for a coordinate out of range,
+  and for nothing else.
 - **A polygon whose vertices are all visible comes back unchanged,** with the screen points that
   `project` gives.
 - **A polygon isn't thrown away** if one of its vertices is in view and on none of the planes, or
@@ -212,6 +259,11 @@ These hold for the F64 arithmetic that really runs, with all of its rounding. "V
   within rounding of the right place.
 - That a box which touches the view in exact geometry isn't culled by the planes' rounding, however
   the camera is turned.
+- That a box's rectangle holds the screen position of each visible point, and that a partly visible
+  box has one when it reaches behind the camera. That's tried with no allowance for rounding, on
+  boxes' faces, edges and corners, at scales from 1e-323 to 1e100.
+- That a rectangle's sides are in order and no farther out than they should be, that what's behind
+  the camera adds nothing to it, and that there's none if it misses the viewport.
 - That rays and `unproject` undo `project`.
 - That framing succeeds, keeps its margin, centers the points, fits tightly, shows what lies between
   the points, and moves the far plane no more than it has to.
