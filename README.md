@@ -190,32 +190,34 @@ a pivot that can't be centered. The other moves fail with a `MoveError`:
 ## What's proved
 
 These hold for the F64 arithmetic that really runs, with all of its rounding. "Visible" means what
-`sees` says, and "behind" means a negative depth along `camera.forward`.
+`sees` says, and "behind" means a negative depth along `camera.forward`. That those match the
+camera that you described is only tested.
 
 - **Nothing behind the camera gets a screen position.** `project` answers for exactly the visible
   points, and never for one that's behind or isn't finite. Every vertex from `clip` has a screen
-  depth between `near` and `far`, which are never negative, and a `position` that isn't behind. A
-  polygon wholly behind comes back empty.
+  depth between `near` and `far`, which are never negative. A polygon that's wholly behind comes
+  back empty, and a box that's wholly behind has no rectangle.
 - **A box with any visible point is never `:outside`,** and every point of an `:inside` box is
   visible.
-- **Boxes aren't just called `:partial`.** One is `:outside` if its eight corners all miss the same
-  plane by more than 1e-14 of the numbers that go into measuring them. It's `:inside` if they're all
-  visible, and measuring them doesn't overflow. One with a corner that isn't finite is `:partial`.
-- **A box's rectangle never reaches outside the viewport.**
-- A box has no rectangle if it's `:outside`, or wholly behind the camera. One that's wholly in front
-  has one if any of its points is visible. `screen_rectangle` fails for a coordinate out of range,
-  and for nothing else.
+- **A box that's plainly in or out of view is called so.** It's `:inside` if its eight corners are
+  all visible, unless measuring them overflows. It's `:outside` if they all miss the same plane by
+  more than rounding, which is 1e-14 of the size of the numbers involved. One with a corner that
+  isn't finite is `:partial`.
+- **A box's rectangle never reaches outside the viewport.** An `:outside` box has none. A box that's
+  wholly in front of the camera has one if any of its points is visible. That the rectangle holds
+  those points, and is no larger than it should be, is only tested.
 - **A polygon whose vertices are all visible comes back unchanged,** with the screen points that
   `project` gives.
 - **A polygon isn't thrown away** if one of its vertices is in view and on none of the planes, or
   one of its edges passes through the view. It comes back with at least three vertices, and with
-  the visible part of each of its edges.
+  what cutting leaves of each of its edges.
 - **Polygons that share an edge get identical cut points on it.** If the edge passes through the
-  view, both come back with the same two vertices for it, whichever way it runs in each. Their
-  screen points, positions and attributes are all identical. For an edge that lies in one of the
-  planes, that's so unless one of the polygons comes back empty.
-- `clip` fails only for fewer than three vertices or a coordinate out of range.
-- Framing leaves the direction, up, the near plane, the viewport, the kind of lens and a field of
+  view, both come back with the same two screen points for it, whichever way it runs in each. If
+  they give the edge's ends the same attributes, the positions and attributes are identical too. For
+  an edge that lies in one of the planes, that's all so unless one of the polygons comes back empty.
+- `screen_rectangle` fails just for a coordinate out of range, and `clip` just for that or for fewer
+  than three vertices.
+- `framing` leaves the direction, up, the near plane, the viewport, the kind of lens and a field of
   view alone, and never pulls the far plane in.
 - **No move changes the viewport, `near` or the setup's up, or pulls `far` in.** A pan changes only
   the eye, and an orbit only the eye and the direction. No other move changes the direction.
@@ -223,29 +225,29 @@ These hold for the F64 arithmetic that really runs, with all of its rounding. "V
 
 ### Where the proofs stop
 
-- An edge "passes through the view" if, when it's cut by itself with `clip`'s own arithmetic, some
-  of it is left strictly inside each plane in turn, and its ends don't both miss or touch one plane.
-  That the cuts are in the right places is only tested.
-- That a polygon isn't thrown away is proved provided that measuring its vertices gives no NaN. The
-  limit of 1e100 is there to ensure that, but the prover can't follow numbers so large.
-- Nothing is proved about keeping a polygon that crosses the view with none of its edges, such as a
-  wall that fills the screen, or about the vertices that lie between one edge and the next. That a
-  polygon which is out of view comes back empty is only proved for one that's wholly behind.
-- Identical positions and attributes are proved for a `blend` that edits nothing and uses no ports.
+- That cuts are in the right places is only tested. The proofs go by `clip`'s own cuts: an edge
+  "passes through the view" if they leave a part of it that does more than touch the planes.
+- The proofs follow a polygon's edges. They don't cover a polygon that crosses the view with none of
+  them, such as a wall that fills the screen, or the vertices that `clip` adds between one edge and
+  the next. Nor do they say that a polygon out of view comes back empty, unless it's wholly behind.
+- The proofs that a polygon or a shared edge isn't thrown away assume that measuring the vertices
+  gives no NaN. The limit of 1e100 is there to ensure that. That it does, and that "out of range"
+  means beyond it or not finite, is only tested.
 - The proofs about `clip` are checked for attributes of Int, F64 and Text, and the one that compares
-  two neighbors for Int alone.
+  two neighbors for Int alone. Identical positions and attributes are proved for a `blend` that
+  edits nothing and uses no ports.
 
 ## What's checked on every call
 
 - `framing` tests that its new camera sees every point, and fails if it can't make one that does.
   So does `frame_for_orbiting`, which also tests that the pivot is centered.
-- Orbit, pan, zoom and switch test that their point is in its place, to a ten-thousandth of the
-  viewport's height, and fail if it isn't. It's proved that they can't skip this: if one succeeds, a
-  point that was visible is still visible and where it was, or under a pointer that's in the
-  viewport.
-- `clip` tests that each cut's position isn't behind the eye, which is what that proof rests on. One
-  that is gets moved forward by its rounding error, or to the eye if that isn't enough. That the
-  move is tiny is only tested.
+- Orbit, pan, zoom and switch test that the point you give them ends up in its place, to a
+  ten-thousandth of the viewport's height, and fail if it doesn't. They don't test a point that
+  belongs out of view. It's proved that they can't skip the test for a point that was visible: it's
+  still visible and where it was, or after a pan to a position in the viewport, at that position.
+- `clip` tests that each cut's `position` isn't behind the eye. One that is gets moved forward by
+  its rounding error, or to the eye if that isn't enough. So it's proved that no vertex's `position`
+  is behind, but that the move is tiny is only tested.
 
 ## What's only tested
 
