@@ -63,3 +63,56 @@ README.md or NOTES.md names each of these. I tried them, and they could hurt a u
 - **A box that only touches the view's edge may have no rectangle,** though NOTES.md gives it one.
   With the eye at (-1, 3, -3), direction (-1, 1, 0) and 90 degrees, the point (-1, 13, -3) is on the
   top plane. It's `:partial` and has none. I don't count this as a bug, since the planes are rounded.
+
+## 2027-01-07, at 8030a5a
+
+I added the library to a separate program by `stet add`, and looked where the review above didn't.
+
+- What happens to the rest of a framed scene during a run of moves, and not just to the move's own
+  point. That found the bug below.
+- 200,000 cameras with any up, offset and very thin viewports, fields of view from 0.1 to 179
+  degrees, a far of up to 1e100, and eyes up to 5e6 from the origin. Each was tried with a ray, a box
+  about a visible point, each move and both framings, and 33,000 with a sky box. No answer was wrong.
+- Runs of 1,250,000 mixed zooms, orbits and switches about one point. It crept by under 0.0001 of a
+  pixel, and the horizon stayed level.
+- 280,000 polygons with a hole, as many with repeated vertices, and 600,000 quads that aren't flat.
+  They met only known gaps. Attributes of `()`, and of a record that holds Text and a List, work.
+- README.md's three examples print what it says, the demo runs, and a caller can be released. Calls
+  took up to about twice README.md's times on this machine, but a million rectangles took 370 ms,
+  where it says 100.
+
+### Bugs
+
+The two bugs above are still open, since the code hasn't changed.
+
+**3. A flat surface that's framed from straight in front can vanish once the user pans or zooms.** I
+only saw it with a turned camera. Unlike the known gap about a polygon on the near or far plane, the
+caller puts nothing on a plane here, and uses only the camera that `framing` chose.
+
+Both cameras start with their eye at the origin, up +y, near 1, far 100 and a viewport of 800 by 600,
+and are framed on the wall's four corners with the default margin.
+
+- Input, parallel: direction (-5, 0, -3), height 20, and the wall (-3, -3, 5), (3, -3, -5),
+  (3, 3, -5), (-3, 3, 5). Frame it, `zoom` at its first corner by 0.01, `zoom` there by 100, and
+  `clip` the wall.
+- Right answer: the whole wall, which covers 266,715 square pixels as it did when it was framed. The
+  second zoom undoes the first, and a parallel zoom only changes the height and slides across the
+  view.
+- What it did: an empty list, and `sees` refuses two of the corners. Neither zoom failed.
+- Input, perspective: direction (-3, 0, -5), 90 degrees, and the wall (-500, -300, 300),
+  (500, -300, -300), (500, 300, -300), (-500, 300, 300). Frame it. Then for i from 1 to 300, `pan` the
+  origin to 400 + i % 20, 300, and `clip` the wall. That's a few seconds of dragging.
+- Right answer: the whole wall each time. It never comes near the viewport's edge, and a pan keeps
+  the depth.
+- What it did: from the 52nd pan on, the wall flickers. It came back empty after 63 of the 300 pans.
+  After the 52nd, `sees` refuses all four corners, though it accepts the wall's middle.
+- Of 110 such walls, each facing a different way, 600 of those pans lost some or all of 18 with the
+  parallel lens, and 20 with the perspective one.
+
+### Known gaps, for the owner to decide
+
+- **A quad that isn't flat can lose part of its picture where the near plane cuts it.** NOTES.md
+  allows that, but terrain is often made of such quads. With the eye at the origin, direction
+  (0, -1, -1), 90 degrees, near 1 and 800 by 600, the quad (-10, -4, -9), (0, -1, -9), (0, -1, 1),
+  (-10, -1, 1) covers 119,503 square pixels. Its two triangles add up to 148,601, or to 152,973 if
+  it's split the other way. README.md doesn't tell a caller to split such a quad first.
