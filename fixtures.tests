@@ -29,6 +29,11 @@ pub fn setup_a() -> Setup {
 
 pub fn setup_b() -> Setup { Setup { ..setup_a(), lens: :parallel(20.0) } }
 
+// It looks from the origin, with the viewport, near and far of those two.
+pub fn facing(direction: Vector, lens: Lens = setup_a().lens) -> Setup {
+  Setup { ..setup_a(), eye: vec3(0.0, 0.0, 0.0), direction, lens }
+}
+
 // The numbers that every move refuses.
 pub fn bad_numbers() -> List<F64> {
   over = 1e100.nextafter(F64.infinity())
