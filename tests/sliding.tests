@@ -1,7 +1,11 @@
 // Near and far keep clear of what's been framed, while the eye slides across the view.
+import random { Rng }
 import vectors { vec3 }
-import ../fixtures { clip_positions, facing, setup_a, setup_b, shows_at }
-import ../frustum { Camera, Vector }
+import ../fixtures {
+  between, clip_positions, depth_of, facing, random_camera, random_screen_point, random_vector,
+  setup_a, setup_b, shows_at,
+}
+import ../frustum { Camera, Setup, Vector }
 
 fn wall(middle: Vector, across: Vector, upward: Vector) -> List<Vector> {
   [-across - upward, across - upward, across + upward, upward - across].map(v => middle + v)
@@ -34,5 +38,76 @@ test "a framed wall stays whole through a long drag" {
   for i in 1..=pans {
     camera = camera.pan(middle, 400.0 + F64(i % 20), 300.0)
     expect shows_whole(camera, corners)
+  }
+}
+
+data Scene { camera: Camera, points: List<Vector> }
+
+// Frames some points in either way. Most scenes have no thickness, and so lie along near or far.
+fn random_scene(edit rng: Rng) -> Scene {
+  setup = random_camera(edit rng).setup
+  least_near = if setup.lens is :parallel(_) { 0.0 } else { 0.01 }
+  before = Camera(Setup { ..setup, near: rng.choice([setup.near, least_near]) else never })
+  center = random_vector(edit rng, rng.choice([0.0, 1e3, 5e6]) else never)
+  reach = rng.choice([0.1, 3.0, 1e3]) else never
+  thickness = rng.choice([0.0, 0.0, 1e-15, 1.0]) else never
+  points = List.filled_by(rng.choice([1, 4, 4, 8]) else never, _ => {
+    v = random_vector(edit rng, reach)
+    center + (before.right * v.x + before.up * v.y + before.forward * (v.z * thickness))
+  })
+
+  camera = if rng.chance(0.7) {
+    before.framing(points)
+  } else {
+    before.frame_for_orbiting(points).0
+  }
+
+  Scene { camera, points }
+}
+
+fn Scene.random_point(self, edit rng: Rng) -> Vector {
+  [a, b] = List.filled_by(2, _ => rng.choice(@points) else never) else never
+  a.mix(b, rng.float())
+}
+
+// This ignores the sides, since a slide may take the points off the screen.
+fn is_uncut(camera: Camera, points: [Vector]) -> Bool {
+  points.all(point => camera.setup.near <= depth_of(camera, point) <= camera.setup.far)
+}
+
+test "near and far cut nothing that's framed, in any run of pans and parallel zooms" (seed: Int) {
+  var rng = random.new(seed)
+  scene = random_scene(edit rng)
+  points = scene.points + List.filled_by(4, _ => scene.random_point(edit rng))
+  background = scene.camera.unproject(random_screen_point(edit rng, scene.camera))
+  var camera = scene.camera
+  for _ in 0..10 {
+    // A drag keeps hold of one point, so its rounding tends to go the same way each time.
+    grabbed = rng.choice([background, scene.random_point(edit rng)]) else never
+    for _ in 0..200 {
+      to = random_screen_point(edit rng, camera)
+      camera = camera.pan(grabbed, to.x, to.y)
+      expect is_uncut(camera, points)
+    }
+
+    if (scene.camera.setup.lens, camera.setup.lens) is (:parallel(first), :parallel(height)) {
+      camera = camera.zoom(grabbed, height / (first * 10.0.pow(between(edit rng, 0.0, 5.0))))
+      expect is_uncut(camera, points)
+    }
+  }
+}
+
+// Out here, each pan rounds the eye by a good part of any room that framing could leave.
+test "rounding doesn't add up over a long drag far from the origin" (seed: Int) {
+  var rng = random.new(seed)
+  before = random_camera(edit rng)
+  middle = random_vector(edit rng, 1e9)
+  corners = wall(middle, before.right * 0.5, before.up * 0.5)
+  var camera = before.framing(corners)
+  depth = depth_of(camera, middle)
+  for _ in 0..1000 {
+    to = random_screen_point(edit rng, camera)
+    camera = camera.pan(rng.choice(corners) else never, to.x, to.y)
+    expect is_uncut(camera, corners) and depth_of(camera, middle).is_near(depth, 3e-7)
   }
 }
