@@ -100,6 +100,8 @@ pub type Camera {
   sides: SidePlanes,
   // This is only set in a camera that an orbit made.
   pivot: Pivot? = none,
+  // Where the eye was before the run of pans and parallel zooms that made this camera, if any did.
+  slide_start: Vector,
 }
   claim 0.0 <= @setup.near < @setup.far <= max_magnitude
   claim if @setup.lens is :perspective(_) { @setup.near > 0.0 }
@@ -124,7 +126,7 @@ pub fn Camera.new(setup: Setup) -> Camera fails SetupError {
     bottom: side_plane(up, forward, half_height),
   }
 
-  Camera { setup, right, up, forward, half_width, half_height, sides }
+  Camera { setup, right, up, forward, half_width, half_height, sides, slide_start: setup.eye }
 }
 
 // This is false for a NaN too.

@@ -46,11 +46,18 @@ pub fn Camera.pan(self, point: Vector, x: F64, y: F64) -> Camera fails MoveError
 
   if not (x.abs() <= max_magnitude and y.abs() <= max_magnitude) { fail :bad_position }
 
-  depth = @measure_in_front(point).depth
+  bearing = @measure_in_front(point)
+  depth = @depth_to_keep(point)
   eye = point - @offset(x, y, @half_width.at(depth), @half_height.at(depth), depth)
   spot: Spot? = if @setup.viewport.has(x, y) { vec2(x, y) } else { none }
-  finish_move(Setup { ..@setup, eye }, point, spot, depth)
+  camera = finish_move(Setup { ..@setup, eye }, point, spot, bearing.depth)
+  Camera { ..camera, slide_start: @slide_start }
 }
+
+// A slide across the view changes no depth, so a run of them all measure from where the first one
+// started. If each measured from its own eye, their rounding would add up, and the eye would creep
+// along the direction until near or far cut what's been framed.
+fn Camera.depth_to_keep(self, point: Vector) -> F64 { @forward.dot(point - @slide_start) }
 
 // Makes things at a point's depth look `factor` times as large, and leaves the point where it is on
 // the screen. A parallel camera changes its height and slides across the view. A perspective one
@@ -65,8 +72,15 @@ pub fn Camera.zoom(self, point: Vector, factor: F64) -> Camera fails MoveError {
 
   bearing = @measure_in_front(point)
   if @setup.lens is :parallel(height) {
-    slid = Bearing { ..bearing, right: bearing.right / factor, up: bearing.up / factor }
-    return @move_about(point, slid, :parallel(height / factor))
+    slid = Bearing {
+      right: bearing.right / factor,
+      up: bearing.up / factor,
+      depth: @depth_to_keep(point),
+    }
+
+    setup = Setup { ..@setup, eye: @eye_for(point, slid), lens: :parallel(height / factor) }
+    camera = finish_move(setup, point, @spot_of(point), bearing.depth)
+    return Camera { ..camera, slide_start: @slide_start }
   }
 
   depth = max(bearing.depth / factor, min(bearing.depth, 2.0 * @setup.near))
