@@ -25,6 +25,8 @@
 11. If I can see a point of a box, the box has a rectangle, and that point's screen position is
     within it.
 12. A rectangle never reaches outside the viewport.
+13. Once I've framed points with a margin, near and far don't cut them, or what lies between them,
+    while I pan or while I zoom a parallel camera. README.md gives the limit.
 
 ## Other rules that a user would notice
 - `near` must be over 0 for a perspective lens. It may be 0 for a parallel one, but never negative.
@@ -58,6 +60,9 @@
   parallel camera's near plane just before the nearest of them.
 - Framing never pulls the far plane in, and pushes it back only to just beyond the farthest point.
   Points that are all in line with a parallel camera leave its height as it was.
+- The room that framing leaves at near and far grows with the points' coordinates, from 1e-8 to 1e-5
+  of the view's size, and is never less than a depth's rounding. It moves a perspective picture by
+  under a ten-thousandth of the viewport's height, and a parallel one not at all.
 - Framing may change a parallel camera's height and the far plane, as well as the eye.
 - Framing doesn't fail when it can't keep its margin, as long as every point is in view. That only
   comes up at the limits of an F64, as for a scene 0.001 wide that's 1e12 out.
@@ -71,7 +76,8 @@
 - A zoom or a switch that makes its point deeper pushes far back to twice that depth, if it's less.
 - Framing for orbiting fits the smallest ball about the middle of the points' box. A perspective eye
   keeps twice near from the ball, and a parallel one puts the pivot at twice the sum of near and the
-  radius. Far goes back to twice the pivot's depth, if it's less.
+  radius, or farther if that's less room at near than framing leaves. Far goes back to twice the
+  pivot's depth, if it's less.
 - Pan, zoom and switch refuse a point behind the camera, or level with a perspective eye.
 - A move fails for a number that isn't finite or is beyond 1e100, or a camera that would be refused.
   It also fails if its point should be in view, and rounding would leave it over a ten-thousandth of

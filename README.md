@@ -173,7 +173,15 @@ fn main() {
 - A point that belongs on one of the view's planes, like one that's panned to the viewport's edge,
   stays in view. The camera gives way by a rounding error if it has to.
 - A camera remembers the pivot of the orbit that made it, so rounding doesn't add up over a run of
-  orbits about exactly the same point.
+  orbits about exactly the same point. Nor does it add up in depth over a run of pans and parallel
+  zooms. A camera that you make anew from its `setup` remembers neither.
+- Once you've framed points with a margin, near and far cut neither them nor what lies between them,
+  however many times you pan, or zoom a parallel camera. Framing leaves room for that: at least 1e-8
+  of the view's size, which is the framed height of a parallel lens, or the nearest point's depth
+  with perspective. The limit is that the eye, the points and the one that you move about stay within
+  1e6 times that size of each other, and 1e10 times it of the origin, in a viewport that's at most
+  1,000 times as wide as it's high. If you zoom or pan farther out, the points may be cut until you
+  come back.
 - A move takes about 0.3 microseconds, and framing a million points for orbiting about 15 ms.
 
 `frame_for_orbiting` has `framing`'s default margin and its failures, where `:cannot_fit` also covers
@@ -271,6 +279,8 @@ camera that you described is only tested.
   the points, and moves the far plane no more than it has to.
 - That the moves succeed, and put the eye, the lens and the far plane where this page says. Orbits
   are compared with another library's rotations.
+- That near and far don't cut framed points during pans and parallel zooms. That's tried over
+  100,000 pans, up to 1e9 from the origin, and with views that are zoomed out by 100,000.
 - That no orbit takes a framed point out of view. That's tried over 100,000 orbits, at the origin
   and 1e12 from it, and with margins and near planes that are smaller than rounding.
 - That the horizon stays level, and the picture never flips.

@@ -110,7 +110,22 @@ fn Camera.fit(self, points: [Vector], fill: F64) -> Fit {
   depth = setback + depths.high + room
   rounding_error =
     F64.epsilon() * (eye.max_abs_component() + depth + xs.half_size() + ys.half_size())
-  Fit { eye, lens: @lens_for(xs, ys, fill, rounding_error), depth, rounding_error }
+  lens = @lens_for(xs, ys, fill, rounding_error)
+
+  nearest = setback + depths.low
+  spare = @room_to_slide(if lens is :parallel(height) { height } else { nearest }, anchor)
+  step_back = max(@setup.near + spare - nearest, 0.0)
+  Fit { eye: eye - @forward * step_back, lens, depth: depth + step_back + spare, rounding_error }
+}
+
+// How far near and far keep from a scene at this position, so that a pan's or a zoom's rounding
+// can't bring them into it. `size` is a parallel view's height, or else the scene's least depth.
+fn Camera.room_to_slide(self, size: F64, position: Vector) -> F64 {
+  // Stepping back shrinks a perspective picture. This moves even its corners by less than 1e-5 of
+  // the viewport's height.
+  Viewport { width, height, .. } = @setup.viewport
+  most = 1e-5 * size * min(1.0, height / width)
+  min(1e-8 * (size + position.max_abs_component()), most)
 }
 
 // Widens the range to reach x, which counts as `leeway` closer in from either side.

@@ -1,12 +1,12 @@
 import random
-import ./fixtures { between, parallel_setup, random_camera, random_vector, square_setup }
+import ./fixtures { between, depth_of, parallel_setup, random_camera, random_vector, square_setup }
 
 fn flat_square() -> List<Vector> {
   [vec3(10.0, 20.0, 7.0), vec3(18.0, 20.0, 7.0), vec3(18.0, 28.0, 7.0), vec3(10.0, 28.0, 7.0)]
 }
 
 // Whether x is past a limit, by no more than the room that's left for rounding in these scenes.
-fn is_just_over(x: F64, limit: F64) -> Bool { limit < x < limit + 1e-11 }
+fn is_just_over(x: F64, limit: F64) -> Bool { limit < x < limit + 0.5e-6 }
 
 test "a perspective camera backs off until the points fill the view" {
   camera = Camera(square_setup())
@@ -45,6 +45,17 @@ test "a parallel camera's far plane goes back no more than it has to" {
   Setup { eye, far, .. } = camera.setup
   expect eye.x == 2.0 and eye.y == 0.0
   expect is_just_over(eye.z, 2.0) and is_just_over(far, eye.z + 500.0)
+}
+
+// At a depth of near, this wall's corner would be right on the viewport's.
+test "the room at near moves the picture by under a ten-thousandth of the viewport's height" {
+  viewport = Viewport { width: each(100.0, 200.0, 2e5), height: 200.0 }
+  middle = vec3(0.0, 0.0, each(0.0, 5e6))
+  reach = vec3(viewport.width / viewport.height, 1.0, 0.0)
+  camera =
+    Camera(Setup { ..square_setup(), viewport }).framing([middle - reach, middle + reach], 0.0)
+  screen = camera.project(middle + reach) else panic("a framed point is out of view")
+  expect (screen.x - viewport.width).hypot(screen.y) < 0.02
 }
 
 // The first sheet ends up at the near plane, and the second at the far one.
@@ -115,9 +126,16 @@ test "framed points keep the margin, and the camera could come no closer" (seed:
   expect (xs + ys).all(share => margin - 1e-9 <= share <= 1.0 - margin + 1e-9)
 
   is_stopped_by_near = camera.setup.lens is :perspective(_)
-    and screens.any(screen => screen.depth.is_near(camera.setup.near, 1e-9))
+    and screens.any(screen => screen.depth - camera.setup.near <= most_room(camera, points) + 1e-9)
 
   expect spans(xs, margin) or spans(ys, margin) or is_stopped_by_near
+}
+
+// The most room that framing may leave at near or far, on top of its own rounding.
+fn most_room(camera: Camera, points: [Vector]) -> F64 {
+  nearest = least(points.map(point => depth_of(camera, point)))
+  size = if camera.setup.lens is :parallel(height) { height } else { nearest }
+  1e-8 * (size + greatest(points.map(point => point.max_abs_component())))
 }
 
 fn spans(shares: [F64], margin: F64) -> Bool {
@@ -148,9 +166,10 @@ test "framed points are centered, and the depths reach no farther than they must
   expect min(left, top) >= -tolerance
 
   fills_view = min(left, top) <= tolerance
-  touches_near = least(depths).is_near(near, tolerance)
+  room = most_room(camera, points) + tolerance
+  touches_near = near <= least(depths) <= near + room
   expect if lens is :parallel(_) { fills_view and touches_near } else { fills_view or touches_near }
-  expect far.is_near(max(before.setup.far, greatest(depths)), tolerance)
+  expect far == before.setup.far or before.setup.far < far <= greatest(depths) + room
 }
 
 // How far the points could move along an axis, in world units, before one of them reached a margin.

@@ -66,7 +66,11 @@ const reach_per_depth = 32.0 * F64.epsilon()
 // is too small to cover that. There's no answer for a view that's narrower than its own rounding.
 fn Camera.fit_ball(self, ball: Ball, fill: F64) -> (F64, Lens)? {
   Setup { lens, near, viewport, .. } = @setup
-  if ball.radius == 0.0 { return (2.0 * near, lens) }
+  if ball.radius == 0.0 {
+    // With a near of 0, twice near would be right on the near plane.
+    spare = if lens is :parallel(height) { @room_to_slide(height, ball.center) } else { 0.0 }
+    return (max(2.0 * near, near + spare), lens)
+  }
 
   least_depth = (near + ball.reach()) / (1.0 - reach_per_depth)
   if lens is :parallel(_) {

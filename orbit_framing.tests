@@ -30,11 +30,20 @@ test "the ball's margin is a twentieth of the viewport unless it's set" {
 }
 
 test "points that coincide are the pivot, at twice near, and the lens stays" {
-  setup = each(setup_a(), setup_b(), Setup { ..setup_b(), near: 0.0 })
+  setup = each(setup_a(), setup_b())
   point = vec3(1.0, 2.0, 3.0)
   (camera, pivot) = Camera(setup).frame_for_orbiting(List.filled(each(1, 3), point))
   expect pivot == point
   expect camera.setup == Setup { ..setup, eye: vec3(1.0, 2.0, 3.0 + 2.0 * setup.near) }
+  expect shows_at(camera.orbit(pivot, 1.0, 1.0), point, 400.0, 300.0)
+}
+
+test "points that coincide are just past a near of 0" {
+  setup = Setup { ..setup_b(), near: 0.0 }
+  point = vec3(1.0, 2.0, 3.0)
+  (camera, pivot) = Camera(setup).frame_for_orbiting(List.filled(each(1, 3), point))
+  expect pivot == point and 0.0 < depth_of(camera, pivot) < 0.5e-6
+  expect camera.setup == Setup { ..setup, eye: vec3(1.0, 2.0, camera.setup.eye.z) }
   expect shows_at(camera.orbit(pivot, 1.0, 1.0), point, 400.0, 300.0)
 }
 
