@@ -1,6 +1,6 @@
 import random
 import ./fixtures {
-  bad_numbers, depth_of, mix_vectors, random_camera, random_vector, setup_a, setup_b,
+  bad_numbers, depth_of, facing, mix_vectors, random_camera, random_vector, setup_a, setup_b,
 }
 
 // This compares the left, top, right and bottom to six places.
@@ -117,6 +117,27 @@ test "a frame doesn't jump as a corner passes the eye" {
   back = 10.0 + each(-0.1, -1e-9, 0.0, 1e-9, 0.1)
   (corner, opposite) = (vec3(2.0, -0.5, 0.0), vec3(4.0, 0.5, back))
   expect Camera(setup_a()).frames(corner, opposite, [460.0, 0.0, 800.0, 600.0])
+}
+
+test "a corner that's level with a turned eye, or almost so, adds nothing on the wrong side" {
+  (direction, corner, opposite, sides) = each(
+    (vec3(3.0, 0.0, 1.0), vec3(1.0, 0.0, -3.0), vec3(10.0, -1.0, 6.0), [0.0, 300.0, 800.0, 600.0]),
+    (
+      vec3(3.0, 0.0, 1.0),
+      vec3(1.00000000000001, 0.0, -3.0),
+      vec3(10.0, -1.0, 6.0),
+      [0.0, 300.0, 800.0, 600.0],
+    ),
+    (
+      vec3(0.0, -3.0, -4.0),
+      vec3(0.0, -12.0, 9.0),
+      vec3(2.0, -20.0, -20.0),
+      [400.0, 268.965517, 800.0, 600.0],
+    ),
+    (vec3(0.0, 3.0, -1.0), vec3(0.0, 1.0, 3.0), vec3(8.0, 9.0, 3.0), [400.0, 0.0, 800.0, 75.0]),
+  )
+
+  expect Camera(facing(direction)).frames(corner, opposite, sides)
 }
 
 test "a box around the eye fills the viewport" {
