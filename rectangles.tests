@@ -1,4 +1,4 @@
-import random
+import random { Rng }
 import ./fixtures {
   bad_numbers, depth_of, facing, mix_vectors, random_camera, random_vector, setup_a, setup_b,
 }
@@ -210,10 +210,12 @@ fn plain_sides(camera: Camera, points: [Vector]) -> [F64; 4]? {
   if left <= right and top <= bottom { [left, top, right, bottom] } else { none }
 }
 
-// If any corner is behind the camera, this cuts the line between each pair, be it an edge or not.
-fn part_in_front(camera: Camera, corners: [Vector]) -> List<Vector> {
-  if corners.all(point => depth_of(camera, point) > 0.0) { return copy corners }
+fn corners_of(corner: Vector, size: Vector) -> List<Vector> {
+  List.filled_by(8, i => corner + size * vec3(F64(i % 2), F64(i / 2 % 2), F64(i / 4)))
+}
 
+// This cuts the line from each corner in front to each that isn't, be it an edge or not.
+fn part_in_front(camera: Camera, corners: [Vector]) -> List<Vector> {
   limit = if camera.setup.lens is :parallel(_) { 0.0 } else { 0.001 * camera.setup.near }
   kept = corners.filter(point => depth_of(camera, point) >= limit)
   lost = corners.filter(point => depth_of(camera, point) < limit)
@@ -228,12 +230,43 @@ test "a rectangle is the one that plain geometry gives" (seed: Int) {
   for _ in 0..20 {
     corner = random_vector(edit rng, 8.0)
     size = random_vector(edit rng, 5.0)
-    corners = List.filled_by(8, i => corner + size * vec3(F64(i % 2), F64(i / 2 % 2), F64(i / 4)))
+    corners = corners_of(corner, size)
     is_outside = camera.classify(corner, corner + size) == :outside
     if not is_outside and plain_sides(camera, part_in_front(camera, corners)) is some(sides) {
       expect camera.frames(corner, corner + size, sides)
     } else {
       expect camera.screen_rectangle(corner, corner + size) is none
     }
+  }
+}
+
+fn whole_vector(edit rng: Rng, reach: F64) -> Vector {
+  random_vector(edit rng, reach).map(F64.round)
+}
+
+// With whole numbers, such a corner is often on one of the camera's axes too. Then nothing but
+// rounding says where on the screen it would land.
+test "rounding adds only a hair to a box with a corner at or close to the eye's level" (seed: Int) {
+  var rng = random.new(seed)
+  for _ in 0..50 {
+    direction = whole_vector(edit rng, 3.0)
+    up = rng.choice([vec3(0.0, 1.0, 0.0), whole_vector(edit rng, 2.0)]) else never
+    near = rng.choice([1.0, 0.1, 1e-5]) else never
+    camera = Camera(Setup { ..facing(direction), up, near }) catch _ { continue }
+    depth = near * (rng.choice([0.0, 0.0, -1e-14, 1e-14, 1e-9, 1e-3, 0.01]) else never)
+    across = rng.choice([up, direction.cross(up), whole_vector(edit rng, 2.0)]) else never
+    corner = direction.cross(across) + camera.forward * depth
+    size = whole_vector(edit rng, 9.0)
+    found = camera.screen_rectangle(corner, corner + size) else continue
+
+    corners = corners_of(corner, size)
+    landings = part_in_front(camera, corners).map(point => landing(camera, point))
+    xs = landings.map(spot => spot.x.clamp(0.0, 800.0))
+    ys = landings.map(spot => spot.y.clamp(0.0, 600.0))
+    hair = 600.0 * 1e-11 * (corners.map(point => point.length()).max() else never) / near
+    expect xs.min() is some(left) and found.left.is_near(left, hair)
+    expect xs.max() is some(right) and found.right.is_near(right, hair)
+    expect ys.min() is some(top) and found.top.is_near(top, hair)
+    expect ys.max() is some(bottom) and found.bottom.is_near(bottom, hair)
   }
 }
