@@ -1,11 +1,7 @@
 # Notes
 
 ## Open questions about the spec
-- **What's the rectangle of a box that reaches behind the camera?** The ticket gives all eight
-  corners a screen position, but rule 1 gives none to one that's behind. With perspective, such a
-  corner would also land on the wrong side, and break rule 11. So only the part of the box that's in
-  front counts. Should a parallel camera count the corners behind it anyway? That would keep rule
-  11, but could frame a part of the screen where all that there is of the box is behind the camera.
+None.
 
 ## Rules that must always hold
 1. Nothing behind the camera is ever given a screen position, not even a cut that's been rounded.
@@ -23,7 +19,8 @@
    out of view.
 10. However long I orbit, the horizon stays level and the picture never turns upside down.
 11. If I can see a point of a box, the box has a rectangle, and that point's screen position is
-    within it.
+    within it. Within README.md's limit on size, it's at most a hair larger than the box's part in
+    front needs.
 12. A rectangle never reaches outside the viewport.
 13. Once I've framed points with a margin, near and far don't cut them, or what lies between them,
     while I pan or while I zoom a parallel camera. README.md gives the limit.
@@ -42,9 +39,9 @@
 - A box's rectangle is the smallest that holds its corners, trimmed to the viewport. A box that's
   `:outside`, or whose rectangle misses the viewport, has none. One that only touches the viewport's
   edge has one with no width or height. A coordinate that isn't finite or is beyond 1e100 fails.
-- A box with a corner behind the camera, or level with a perspective eye, is cut first, and gets the
-  rectangle of what's left. A parallel camera cuts it level with the eye, and a perspective one a
-  thousandth of near in front of the eye.
+- A box's corners behind the camera don't count toward its rectangle, with either lens. Nor do those
+  less than a thousandth of near in front of a perspective eye. The box is cut there first, and gets
+  the rectangle of what's left.
 - `clip` refuses fewer than three vertices. A polygon that only touches the view comes back empty,
   or as an outline with no area.
 - A concave polygon that's cut into pieces comes back as one outline, joined along the planes that

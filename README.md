@@ -110,15 +110,19 @@ fn main() {
 - It's the smallest rectangle that holds the box's eight corners, trimmed to the viewport. A corner
   that's out of view lands where it would if the view had no bounds. The sides aren't rounded to
   pixels, and a flat box's or a point's rectangle may have no width or height.
-- A corner that's behind the camera has no position, and nor has one that's level with a perspective
-  eye. A box with such a corner is cut, and gets the rectangle of the part in front. A parallel
-  camera cuts it level with the eye, and a perspective one a thousandth of `near` in front of it.
+- A corner that's behind the camera has no position, with either lens. Nor has one that's level with
+  a perspective eye, which means less than a thousandth of `near` in front of it. A box with such a
+  corner is cut, and gets the rectangle of the part in front. A parallel camera cuts it level with
+  the eye, and a perspective one at that thousandth of `near`.
 - It's none if the box is `:outside`, or its rectangle misses the viewport. A box that's out of view
   can still have one.
 - It fails with `BadBox` for a coordinate that isn't finite or is beyond 1e100.
 - To cover rounding, each corner is given room of about 2e-15 of its distance from the eye. That's
   usually far less than a pixel, but a turned camera can give the whole viewport to a floor that's
   over 1e15 times as wide as the eye is high.
+- That room shows most where a turned perspective camera cuts a box, as when the eye is at a floor's
+  very height. With 90 degrees, it's under a ten-thousandth of the viewport's height if the box
+  reaches no more than 1e7 times `near` from the eye, and beyond that it grows in proportion.
 - A million boxes take about 100 ms, or 450 ms if they all reach behind the camera.
 
 ## Moving the camera
@@ -212,8 +216,9 @@ camera that you described is only tested.
   more than rounding, which is 1e-14 of the size of the numbers involved. One with a corner that
   isn't finite is `:partial`.
 - **A box's rectangle never reaches outside the viewport.** An `:outside` box has none. A box that's
-  wholly in front of the camera has one if any of its points is visible. That the rectangle holds
-  those points, and is no larger than it should be, is only tested.
+  wholly in front of the camera, by over a thousandth of `near` with perspective, has one if any of
+  its points is visible. That the rectangle holds those points, and is no larger than it should be,
+  is only tested.
 - **A polygon whose vertices are all visible comes back unchanged,** with the screen points that
   `project` gives.
 - **A polygon isn't thrown away** if one of its vertices is in view and on none of the planes, or
@@ -270,10 +275,11 @@ camera that you described is only tested.
 - That a box which touches the view in exact geometry isn't culled by the planes' rounding, however
   the camera is turned.
 - That a box's rectangle holds the screen position of each visible point, and that a partly visible
-  box has one when it reaches behind the camera. That's tried with no allowance for rounding, on
-  boxes' faces, edges and corners, at scales from 1e-323 to 1e100.
-- That a rectangle's sides are in order and no farther out than they should be, that what's behind
-  the camera adds nothing to it, and that there's none if it misses the viewport.
+  box has one when it has to be cut. That's tried with no allowance for rounding, on boxes' faces,
+  edges and corners, at scales from 1e-323 to 1e100.
+- That a rectangle's sides are in order and no farther out than they should be, even with a corner
+  level with the eye, that what's behind the camera adds nothing to it, and that there's none if it
+  misses the viewport.
 - That rays and `unproject` undo `project`.
 - That framing succeeds, keeps its margin, centers the points, fits tightly, shows what lies between
   the points, and moves the far plane no more than it has to.

@@ -20,7 +20,7 @@ BadBox is Shown {
 // or if the rectangle misses the viewport. The box is given as it is to `classify`.
 //
 // Nothing behind the camera has a screen position, so a box that reaches there gets the rectangle
-// of the part that's in front.
+// of the part that's in front. With perspective, that part starts at a thousandth of near.
 pub fn Camera.screen_rectangle(self, corner: Vector, opposite: Vector) -> ScreenRectangle?
     fails BadBox {
   claim fails == not (is_in_range(corner) and is_in_range(opposite))
@@ -59,9 +59,15 @@ pub fn Camera.screen_rectangle(self, corner: Vector, opposite: Vector) -> Screen
   @setup.viewport.within(gaps)
 }
 
-// Whether there's anywhere on the screen for a point at this depth, if the view has no bounds.
+// Whether a corner at this depth counts toward a rectangle.
 fn Camera.is_in_front(self, depth: F64) -> Bool {
-  depth > 0.0 or (depth == 0.0 and @setup.lens is :parallel(_))
+  depth >= @least_depth() and (depth > 0.0 or @setup.lens is :parallel(_))
+}
+
+// Level with a perspective eye, a corner has no position, and close to level, its rounding covers
+// much of the screen. Stopping anywhere short of near hides nothing.
+fn Camera.least_depth(self) -> F64 {
+  if @setup.lens is :perspective(_) { @setup.near / 1000.0 } else { 0.0 }
 }
 
 // a and b are the box's corners, relative to the eye.
@@ -78,13 +84,10 @@ fn Camera.gaps_around(self, a: Vector, b: Vector) -> Gaps {
   gaps
 }
 
-// Cuts off what's behind the camera. That leaves the corners in front, and a new one on each edge
-// that runs from one of those to one that's behind.
+// Cuts off what isn't in front of the camera. That leaves the corners in front, and a new one on
+// each edge that runs from one of those to one that isn't.
 fn Camera.gaps_in_front(self, a: Vector, b: Vector) -> Gaps {
-  // Level with a perspective eye, a cut would have no position. Anywhere short of near hides
-  // nothing, and this close, the frame doesn't jump as a corner passes the eye.
-  depth = if @setup.lens is :perspective(_) { @setup.near / 1000.0 } else { 0.0 }
-
+  depth = @least_depth()
   var gaps = Gaps {}
   for index in 0..8 {
     corner = corner_at(index, a, b)

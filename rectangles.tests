@@ -46,9 +46,15 @@ test "corners beyond far count" {
   expect Camera(setup_b()).frames(corner, opposite, [460.0, 210.0, 520.0, 270.0])
 }
 
-test "corners closer than near count, however close" {
-  depth = each(0.5, 1.0.ldexp(-30))
+test "corners closer than near count, down to a thousandth of it" {
+  depth = each(0.5, 1.0.ldexp(-9))
   (corner, opposite) = (vec3(0.0, 0.0, 0.0), vec3(depth, depth / 2.0, 10.0 - depth))
+  expect Camera(setup_a()).frames(corner, opposite, [400.0, 150.0, 700.0, 300.0])
+}
+
+test "a corner that's closer than that counts as level with the eye" {
+  depth = each(1.0.ldexp(-10), 1.0.ldexp(-30), 0.0)
+  (corner, opposite) = (vec3(0.0, 0.0, 0.0), vec3(0.001, 0.0005, 10.0 - depth))
   expect Camera(setup_a()).frames(corner, opposite, [400.0, 150.0, 700.0, 300.0])
 }
 
@@ -164,6 +170,11 @@ test "what's behind a parallel camera adds nothing to a rectangle" {
   (corner, opposite) = (vec3(-20.0, 0.0, -20.0), vec3(-20.0, 0.0, 40.0))
   expect camera.classify(corner, opposite) == :partial
   expect camera.screen_rectangle(corner, opposite) is none
+}
+
+test "a box's corners behind a parallel camera don't count" {
+  camera = Camera(Setup { ..setup_b(), eye: vec3(6.0, 0.0, 8.0), direction: vec3(-6.0, 0.0, -8.0) })
+  expect camera.frames(vec3(0.0, -1.0, 0.0), vec3(2.0, 1.0, 20.0), [175.0, 270.0, 448.0, 330.0])
 }
 
 test "a box that's level with the eye only has a rectangle with a parallel lens" {
