@@ -1,4 +1,4 @@
-import ./fixtures { clip_positions, parallel_setup, square_setup }
+import ./fixtures { clip_positions, facing, parallel_setup, square_setup }
 
 fn never_blends(_a: Text, _b: Text, _t: F64) -> Text { panic("nothing should be blended") }
 
@@ -108,6 +108,25 @@ test "a concave polygon that goes around the view is rejected" {
 
   dart = [(0.0, 30.0), (40.0, 0.0), (0.0, -30.0), (25.0, 0.0)].map(((x, y)) => vec3(x, y, -10.0))
   expect pixels(clip_positions(camera, dart)) == []
+}
+
+// Its plane holds the edge where the near and the bottom planes meet.
+test "a concave polygon is rejected when its plane runs along an edge of the view" {
+  camera = Camera(Setup { ..facing(vec3(0.0, 0.0, -1.0)), far: 10.0 })
+  dart =
+    [(-45.0, -15.0), (55.0, 40.0), (50.0, -20.0), (50.0, 35.0)].map(((x, z)) => vec3(x, -1.0, z))
+  start = each(0..4)
+  positions = dart[start..] + dart[..start]
+  expect pixels(clip_positions(camera, each(positions, positions.reversed()))) == []
+}
+
+test "a floor with no edge in view still covers its part of the screen" {
+  camera = Camera(Setup { ..facing(vec3(0.0, 0.0, -1.0)), far: 10.0 })
+  floor = floor_of_size(50.0).map(corner => vec3(corner.x, -0.5, corner.z))
+  expect pixels(clip_positions(camera, floor))
+      .map(((x, y)) => (x.round_to(6), y.round_to(6)))
+      .sorted()
+    == [(0.0, 315.0), (0.0, 450.0), (800.0, 315.0), (800.0, 450.0)]
 }
 
 test "an arm of a polygon that's out of view adds nothing to its outline" {
