@@ -3,10 +3,10 @@ import math { tau }
 import random { Rng }
 import vectors { Vec2, vec2, vec3 }
 import ../fixtures {
-  between, clip_positions, depth_of, is_close, parallel_setup, random_camera, random_vector,
-  square_setup,
+  between, clip_positions, depth_of, is_close, parallel_setup, random_camera, random_screen_point,
+  random_vector, square_setup,
 }
-import ../frustum { Camera, ScreenVertex, Setup, Vector, Vertex, max_magnitude }
+import ../frustum { Camera, ScreenPoint, ScreenVertex, Setup, Vector, Vertex, max_magnitude }
 
 // Whether a point in a convex polygon's plane is inside it, if it winds around `normal`.
 fn surrounds(polygon: [ScreenVertex<Vector>], normal: Vector, point: Vector) -> Bool {
@@ -163,6 +163,49 @@ test "arms that are out of view add no vertex outside a triangle when there are 
         expect (to - from).cross(vertex.position - from).z / turn >= -1e-9
       }
     }
+  }
+}
+
+fn view_corners(camera: Camera) -> List<Vector> {
+  Setup { near, far, viewport, .. } = camera.setup
+  List.filled_by(8, i => camera.unproject(ScreenPoint {
+    x: viewport.x + viewport.width * F64(i % 2),
+    y: viewport.y + viewport.height * F64(i / 2 % 2),
+    depth: if i < 4 { near } else { far },
+  }))
+}
+
+// Three of the view's corners give one of its faces or a slice along its edges, and fewer give a
+// plane through just an edge or a corner. Each band goes most of the way around the view.
+test "a band around the view is rejected, whichever of its corners the plane holds" (seed: Int) {
+  var rng = random.new(seed)
+  for _ in 0..20 {
+    camera = rng.choice([random_camera(edit rng), Camera(square_setup()), Camera(parallel_setup())])
+      else never
+    var corners = view_corners(camera)
+    rng.shuffle(edit corners)
+    inside = List.filled_by(2, _ => camera.unproject(random_screen_point(edit rng, camera)))
+    count = rng.between(1, 3)
+    [a, b, c] = (corners[..count] + inside[..3 - count]) else never
+    u = (b - a).normalize() else never
+    v = u.cross(c - a).cross(u).normalize() else never
+
+    // No side of the ring comes within half of its radius from the middle.
+    radius = 3.0 * (corners.map(corner => (corner - a).length()).max() else never)
+    size = rng.between(6, 12)
+    turn = rng.float() * tau
+    ring = random_outline(edit rng, :convex, size, radius)
+      .map(flat => flat.rotate(vec2(turn.cos(), turn.sin())))
+      .map(flat => u * flat.x + v * flat.y)
+    outer = ring.map(offset => a + offset * 1.5)
+    band = outer + ring.reversed().map(offset => a + offset)
+    start = rng.below(band.size)
+    expect clip_positions(camera, band[start..] + band[..start]).is_empty()
+
+    // Filled in, it has no edge in view either, but it does cover what's inside.
+    cover = clip_positions(camera, outer)
+      .map(vertex => vec2(u.dot(vertex.position - c), v.dot(vertex.position - c)))
+    if count < 3 { expect winding(cover, vec2(0.0, 0.0)) == 1 }
   }
 }
 
