@@ -24,6 +24,8 @@ None.
 12. A rectangle never reaches outside the viewport.
 13. Once I've framed points with a margin, near and far don't cut them, or what lies between them,
     while I pan or while I zoom a parallel camera. README.md gives the limit.
+14. A flat polygon that doesn't cross itself, and is clear of the view by more than rounding, comes
+    back empty.
 
 ## Other rules that a user would notice
 - `near` must be over 0 for a perspective lens. It may be 0 for a parallel one, but never negative.
@@ -45,7 +47,9 @@ None.
 - `clip` refuses fewer than three vertices. A polygon that only touches the view comes back empty,
   or as an outline with no area.
 - A concave polygon that's cut into pieces comes back as one outline, joined along the planes that
-  cut it, so stroking it shows the joins. An arm that never enters the view adds nothing to it.
+  cut it, so stroking it shows the joins. An arm that never enters the view adds nothing to it,
+  unless the polygon's plane holds an edge or a corner of the view. Then it can add a join.
+- For rule 14, a polygon is flat if it's within a millionth of its size from one plane.
 - `clip` doesn't refuse a polygon that's too large to cut accurately. Seen from 2 units up, a floor
   that's 1e12 wide is right to within a pixel, but one that's 1e18 wide can lose 40% of its picture.
 - A polygon that isn't flat keeps its visible edges, but the outline between them is only one of

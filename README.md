@@ -270,6 +270,8 @@ camera that you described is only tested.
 - That `clip` keeps all of the visible part and no more, in the same winding. That's tried on
   convex, concave and self-crossing polygons of 3 to 300 vertices, on closed meshes, and on polygons
   whose arms go around the view.
+- That a flat polygon that's clear of the view comes back empty. That's tried on bands that go around
+  the view, in planes through its faces, edges and corners.
 - That cuts have the right attributes, screen points within the viewport, and positions that are
   within rounding of the right place.
 - That a box which touches the view in exact geometry isn't culled by the planes' rounding, however

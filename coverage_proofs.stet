@@ -166,6 +166,27 @@ proof fn outlasting_edge_remains(camera: Camera, count: Int, edge: Edge) {
   prove camera.edge_after(Int(side), edge) is some(rest) and camera.reaches_inside(side, rest)
 }
 
+// So the outline of a polygon that has such an edge isn't all seams.
+proof fn entering_edge_is_kept<T: Owned>(
+  camera: Camera,
+  untrimmed: [Corner<T>],
+  trimmed: [Corner<T>],
+) {
+  claim if has_no_nan(untrimmed)
+      and camera.enters_view(untrimmed)
+      and camera.keeps_edges(6, untrimmed, trimmed) {
+    any corner in trimmed { corner.seam is none }
+  }
+
+  prove every i in 0..untrimmed.size {
+    if has_no_nan(untrimmed) and camera.outlasts_planes(edge_at(untrimmed, i)) {
+      camera.edge_after(6, edge_at(untrimmed, i)) is not none
+    }
+  } by {
+    outlasting_edge_remains(camera, 6, edge_at(untrimmed, i))
+  }
+}
+
 proof fn passing_ignores_direction(camera: Camera, a: Vector, b: Vector) {
   require camera.passes_through_view(a, b)
 

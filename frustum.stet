@@ -18,6 +18,7 @@ part rectangle_proofs
 part cuts
 part polygons
 part spurs
+part winding
 part edge_proofs
 part vertex_proofs
 part coverage_proofs
@@ -29,7 +30,7 @@ part orbit_framing
 part move_proofs
 
 import math { pi }
-import vectors { Vec2, Vec3, vec2, vec3 }
+import vectors { Axis, Vec2, Vec3, vec2, vec3 }
 
 pub type Vector = Vec3<F64>
 
@@ -151,11 +152,7 @@ const least_up_angle = 1e-12
 // products in `direction.cross(up)` almost cancel, and any rounding before that turns the picture.
 fn sideways(direction: Vector, up: Vector) -> Vector? {
   (a, b) = (rescaled(direction), rescaled(up))
-  across = vec3(
-    determinant(a.y, a.z, b.y, b.z),
-    determinant(a.z, a.x, b.z, b.x),
-    determinant(a.x, a.y, b.x, b.y),
-  )
+  across = accurate_cross(a, b)
 
   // This is a NaN if up is zero or isn't finite.
   sine = across.length() / (a.length() * b.length())
@@ -166,6 +163,15 @@ fn sideways(direction: Vector, up: Vector) -> Vector? {
 fn rescaled(v: Vector) -> Vector {
   (_, exponent) = v.max_abs_component().frexp()
   v.map(x => x.ldexp(-exponent))
+}
+
+// Unlike `a.cross(b)`, this keeps its digits when a and b are almost in line.
+fn accurate_cross(a: Vector, b: Vector) -> Vector {
+  vec3(
+    determinant(a.y, a.z, b.y, b.z),
+    determinant(a.z, a.x, b.z, b.x),
+    determinant(a.x, a.y, b.x, b.y),
+  )
 }
 
 // `a * d - b * c`, with the rounding of `b * c` put back (Kahan's method).

@@ -90,7 +90,10 @@ pub fn Camera.clip<T: Owned + Copy>(
   proof trimmed_edges_are_shown(self, polygon, untrimmed, trimmed, clipped)
   proof trimmed_segments_are_shown(self, polygon, untrimmed, trimmed, clipped, blend)
   proof corners_enter_view(self, polygon, untrimmed)
-  clipped
+  proof entering_edge_is_kept(self, untrimmed, trimmed)
+
+  is_all_seams = not clipped.is_empty() and trimmed.all(corner => corner.seam is not none)
+  if is_all_seams and leaves_out(polygon, middle_of(clipped)) { [] } else { clipped }
 }
 
 // The index of the next vertex around a polygon.

@@ -120,6 +120,18 @@ test "a concave polygon is rejected when its plane runs along an edge of the vie
   expect pixels(clip_positions(camera, each(positions, positions.reversed()))) == []
 }
 
+test "a polygon of any size that goes around the view is rejected, in a plane through its edge" {
+  scale = each(1e-200, 1e90)
+  camera = Camera(Setup { ..facing(vec3(0.0, 0.0, -1.0)), near: scale, far: 10.0 * scale })
+  for step in 0..100 {
+    dart = [(-45.0 - F64(step), -15.0), (55.0, 40.0), (50.0, -20.0), (50.0, 35.0)]
+    expect clip_positions(camera, dart.map(((x, z)) => vec3(x, -1.0, z) * scale)).is_empty()
+  }
+
+  floor = floor_of_size(50.0).map(corner => corner * scale)
+  expect clip_positions(camera, floor).size == 4
+}
+
 test "a floor with no edge in view still covers its part of the screen" {
   camera = Camera(Setup { ..facing(vec3(0.0, 0.0, -1.0)), far: 10.0 })
   floor = floor_of_size(50.0).map(corner => vec3(corner.x, -0.5, corner.z))

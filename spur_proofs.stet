@@ -44,13 +44,7 @@ proof fn edges_outlast_spurs<T: Owned>(
   claim camera.keeps_edges(6, untrimmed, outline)
   claim if has_no_nan(untrimmed) and camera.enters_view(untrimmed) { outline.size > 0 }
 
-  prove every i in 0..untrimmed.size {
-    if has_no_nan(untrimmed) and camera.outlasts_planes(edge_at(untrimmed, i)) {
-      camera.edge_after(6, edge_at(untrimmed, i)) is not none
-    }
-  } by {
-    outlasting_edge_remains(camera, 6, edge_at(untrimmed, i))
-  }
+  entering_edge_is_kept(camera, untrimmed, outline)
 }
 
 proof fn segments_outlast_spurs<T: Owned + Copy>(
