@@ -1,7 +1,7 @@
 import random
 import ./fixtures {
-  bad_numbers, between, depth_of, has_eye_at, random_camera, random_vector, setup_a, setup_b,
-  shows_at,
+  bad_numbers, between, depth_of, facing, has_eye_at, is_close, random_camera, random_vector,
+  setup_a, setup_b, shows_at,
 }
 
 // These fit in a ball of radius 5 about (4, 4, 0).
@@ -45,6 +45,17 @@ test "points that coincide are just past a near of 0" {
   expect pivot == point and 0.0 < depth_of(camera, pivot) < 0.5e-6
   expect camera.setup == Setup { ..setup, eye: vec3(1.0, 2.0, camera.setup.eye.z) }
   expect shows_at(camera.orbit(pivot, 1.0, 1.0), point, 400.0, 300.0)
+}
+
+test "a vertex and its rounded duplicate count as coinciding, and one that's 0.002 away doesn't" {
+  before = Camera(facing(vec3(-6.0, -3.0, -8.0), :parallel(20.0)))
+  vertex = vec3(0.3, 0.0, 0.0)
+  (camera, pivot) = before.frame_for_orbiting([vertex, vec3(0.30000000000000004, 0.0, 0.0)])
+  expect is_close(pivot, vertex) and has_eye_at(camera, 1.449392, 0.574696, 1.532522)
+  expect camera.setup.lens == :parallel(20.0)
+
+  lens = before.frame_for_orbiting([vertex, vec3(0.302, 0.0, 0.0)]).0.setup.lens
+  expect lens is :parallel(height) and height.is_near(0.002222, 0.5e-6)
 }
 
 test "framed points stay in view, and the pivot in the middle, through 100,000 small orbits" {
