@@ -58,6 +58,35 @@ test "a vertex and its rounded duplicate count as coinciding, and one that's 0.0
   expect lens is :parallel(height) and height.is_near(0.002222, 0.5e-6)
 }
 
+test "a parallel camera frames points however close, and zooms in down to one limit" (seed: Int) {
+  var rng = random.new(seed)
+  for _ in 0..50 {
+    near = rng.choice([0.0, 1e-3, 1.0, 3.0]) else never
+    before = Camera(Setup { ..random_camera(edit rng).setup, lens: :parallel(20.0), near })
+    first = random_vector(edit rng, rng.choice([1e-6, 1.0, 5e6]) else never)
+    limit = 2e-12 * (first.max_abs_component() + 5.0 * near)
+    second = first + random_vector(edit rng, limit * 10.0.pow(between(edit rng, -5.0, 2.0)))
+    margin = rng.choice([0.0, 0.05]) else never
+    (camera, pivot) = before.frame_for_orbiting([first, second], margin)
+
+    // A height is no use if rounding makes the orbits fail.
+    expect camera.orbit(pivot, 1.0, 0.5).orbit(pivot, 2.0, -0.3).sees(second)
+
+    :parallel(height) = camera.setup.lens else panic("the kind of lens has changed")
+    viewport = camera.setup.viewport
+    shown = height * min(1.0, viewport.width / viewport.height) * (1.0 - 2.0 * margin)
+    radius = (second - first).length() / 2.0
+    if radius < 0.99 * limit { expect height == 20.0 }
+    if radius > 1.01 * limit { expect shown.is_near(2.0 * radius, 0.1 * radius) }
+  }
+}
+
+test "points that count as coinciding still widen a lens that's too narrow for them" {
+  before = Camera(Setup { ..setup_b(), lens: :parallel(1e-20) })
+  points = [vec3(0.0, -1e-12, 0.0), vec3(0.0, 1e-12, 0.0)]
+  expect before.frame_for_orbiting(points, 0.25).0.setup.lens == :parallel(4e-12)
+}
+
 test "framed points stay in view, and the pivot in the middle, through 100,000 small orbits" {
   points = three_points()
   (framed, pivot) = Camera(each(setup_a(), setup_b())).frame_for_orbiting(points, 0.125)
