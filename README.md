@@ -170,8 +170,11 @@ fn main() {
 | `pan(point, x, y)` | Slides the eye across the view until the point lines up with a screen position, at the same depth. The position may be outside the viewport. |
 | `zoom(point, factor)` | Makes things at the point's depth look that many times as large. A parallel camera changes its height and slides. A perspective one moves along the line to the point, and stops coming closer when the point's depth is twice `near`. |
 | `switch_lens(point, choice)` | Keeps everything at the point's depth where it is on the screen. With `:parallel`, the eye stays. With `:perspective(angle)`, it moves along the direction. |
-| `frame_for_orbiting(points, margin)` | Returns a camera and a pivot, which is the middle of the points' axis-aligned box. The camera faces as before, and shows the smallest ball about the pivot that holds the points, centered and as large as the margin allows. A perspective eye keeps at least twice `near` from the ball. A parallel one puts the pivot at twice the sum of `near` and the radius, and keeps its height if the points coincide. |
+| `frame_for_orbiting(points, margin)` | Returns a camera and a pivot, which is the middle of the points' axis-aligned box. The camera faces as before, and shows the smallest ball about the pivot that holds the points, centered and as large as the margin allows. A perspective eye keeps at least twice `near` from the ball. A parallel one puts the pivot at twice the sum of `near` and the radius, and keeps its height if the points coincide, unless they need a larger one. |
 
+- For a parallel `frame_for_orbiting`, points count as coinciding if their ball's radius is at most
+  `2e-12 * (c + 5 * near)`, where `c` is the size of the pivot's largest coordinate. Any closer in,
+  rounding could move the pivot too far on the screen.
 - When a zoom or a switch makes its point deeper, `far` goes back to twice that depth, if it's less.
   Framing for orbiting does the same for the pivot's depth.
 - A point that belongs on one of the view's planes, like one that's panned to the viewport's edge,
@@ -291,4 +294,6 @@ camera that you described is only tested.
   100,000 pans, up to 1e9 from the origin, and with views that are zoomed out by 100,000.
 - That no orbit takes a framed point out of view. That's tried over 100,000 orbits, at the origin
   and 1e12 from it, and with margins and near planes that are smaller than rounding.
+- That a parallel camera frames close points for orbiting, whichever way it faces, and keeps its
+  height for just those that count as coinciding.
 - That the horizon stays level, and the picture never flips.

@@ -61,30 +61,45 @@ fn Ball.reach(self) -> F64 {
 
 const reach_per_depth = 32.0 * F64.epsilon()
 
+// The closest that the center can be, with all of the ball's reach past near.
+fn Ball.least_depth(self, near: F64) -> F64 { (near + @reach()) / (1.0 - reach_per_depth) }
+
+// Whether a ball is too small for a parallel camera to zoom in on. Rounding shifts the pivot by up
+// to 2e-16 of this scale, one way in one orbit and the other way in the next. In a view that fit
+// a smaller ball, that could be more than `max_drift`.
+fn Ball.is_one_spot(self, near: F64) -> Bool {
+  @radius <= 2e-12 * (@center.max_abs_component() + 5.0 * near)
+}
+
 // Returns the depth for the ball's center, and the lens. `fill` is the share of the viewport that
 // the ball may take up. Its reach has to be in view too, which only matters if the margin or near
 // is too small to cover that. There's no answer for a view that's narrower than its own rounding.
 fn Camera.fit_ball(self, ball: Ball, fill: F64) -> (F64, Lens)? {
-  Setup { lens, near, viewport, .. } = @setup
-  if ball.radius == 0.0 {
-    // With a near of 0, twice near would be right on the near plane.
-    spare = if lens is :parallel(height) { @room_to_slide(height, ball.center) } else { 0.0 }
-    return (max(2.0 * near, near + spare), lens)
-  }
-
-  least_depth = (near + ball.reach()) / (1.0 - reach_per_depth)
-  if lens is :parallel(_) {
-    depth = max(2.0 * (near + ball.radius), least_depth)
-    half_size = max(ball.radius / fill, ball.reach() + reach_per_depth * depth)
-    return (depth, :parallel(2.0 * half_size * max(1.0, viewport.height / viewport.width)))
-  }
+  Setup { lens, near, .. } = @setup
+  if lens is :parallel(height) { return @fit_ball_in_parallel(ball, fill, height) }
+  if ball.radius == 0.0 { return (2.0 * near, lens) }
 
   slope = min(@half_width.per_depth, @half_height.per_depth)
   room_per_depth = sine_of(slope) - reach_per_depth
   if room_per_depth <= 0.0 { return none }
 
   exact_depth = max(ball.radius / sine_of(slope * fill), ball.radius + 2.0 * near)
-  (max(exact_depth, max(ball.reach() / room_per_depth, least_depth)), lens)
+  (max(exact_depth, max(ball.reach() / room_per_depth, ball.least_depth(near))), lens)
+}
+
+fn Camera.fit_ball_in_parallel(self, ball: Ball, fill: F64, height: F64) -> (F64, Lens) {
+  Setup { near, viewport, .. } = @setup
+  kept_height = if ball.is_one_spot(near) { height } else { 0.0 }
+
+  // With a near of 0, twice the sum would put a spot right on the near plane.
+  sum = near + ball.radius
+  exact_depth = max(2.0 * sum, sum + @room_to_slide(kept_height, ball.center))
+  if ball.radius == 0.0 { return (exact_depth, :parallel(height)) }
+
+  depth = max(exact_depth, ball.least_depth(near))
+  half_size = max(ball.radius / fill, ball.reach() + reach_per_depth * depth)
+  needed = 2.0 * half_size * max(1.0, viewport.height / viewport.width)
+  (depth, :parallel(max(kept_height, needed)))
 }
 
 // How far a side of this slope is from the view's center line, at a depth of 1.
