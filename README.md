@@ -71,6 +71,10 @@ demo/main.stet is a small viewer that prints a picture of a town. Build it with
   The position is worked out from the screen point, and rounding often leaves it just outside the
   plane that it was cut at. Then `sees` and `project` refuse it, and it can be a little closer than
   `near`. It's never behind the eye.
+- **Don't put a polygon exactly on the near or far plane,** as a backdrop might be. Its rounded
+  corners may really be outside, and then `clip` drops some or all of it. Put it inside by at least
+  1e-14 of the largest coordinate of the eye and its corners. Depths of `near * 1.000001` and
+  `far * 0.999999` are enough, unless those coordinates are over 1e8 times the depth.
 - Numbers are F64s, and a camera's and a polygon's can be up to 1e100. A cut is accurate to about
   14 digits of its polygon's or the view's size, so make a floor 1e6 wide and not 1e30. Its
   position also loses digits if the eye is far from the origin, or the viewport is far from the
@@ -275,6 +279,7 @@ camera that you described is only tested.
   whose arms go around the view.
 - That a flat polygon that's clear of the view comes back empty. That's tried on bands that go around
   the view, in planes through its faces, edges and corners.
+- That a backdrop covers the screen when it's as far inside near or far as this page advises.
 - That cuts have the right attributes, screen points within the viewport, and positions that are
   within rounding of the right place.
 - That a box which touches the view in exact geometry isn't culled by the planes' rounding, however

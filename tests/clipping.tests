@@ -3,10 +3,12 @@ import math { tau }
 import random { Rng }
 import vectors { Vec2, vec2, vec3 }
 import ../fixtures {
-  between, clip_positions, depth_of, is_close, parallel_setup, random_camera, random_screen_point,
-  random_vector, square_setup,
+  between, clip_positions, depth_of, facing, is_close, parallel_setup, random_camera,
+  random_screen_point, random_vector, square_setup,
 }
-import ../frustum { Camera, ScreenPoint, ScreenVertex, Setup, Vector, Vertex, max_magnitude }
+import ../frustum {
+  Camera, ScreenPoint, ScreenVertex, Setup, Vector, Vertex, Viewport, max_magnitude,
+}
 
 // Whether a point in a convex polygon's plane is inside it, if it winds around `normal`.
 fn surrounds(polygon: [ScreenVertex<Vector>], normal: Vector, point: Vector) -> Bool {
@@ -328,6 +330,33 @@ test "a round room with many walls covers the screen exactly once" (seed: Int) {
   }
 
   expect area.is_near(200.0 * 200.0, 1e-6)
+}
+
+fn backdrop(camera: Camera, depth: F64) -> List<Vector> {
+  Viewport { x, y, width, height } = camera.setup.viewport
+  [(0.0, 0.0), (1.0, 0.0), (1.0, 1.0), (0.0, 1.0)].map(((across, down)) => {
+    camera.unproject(ScreenPoint { x: x + width * across, y: y + height * down, depth })
+  })
+}
+
+fn backdrop_coverage(camera: Camera, depth: F64) -> F64 {
+  viewport = camera.setup.viewport
+  screen_area(clip_positions(camera, backdrop(camera, depth))) / (viewport.width * viewport.height)
+}
+
+test "a backdrop that's a millionth inside the near or the far plane covers the screen" {
+  camera = Camera(Setup { ..facing(vec3(-6.0, 0.0, -8.0)), eye: vec3(6.0, 0.0, 8.0) })
+  expect backdrop_coverage(camera, each(1.000001, 99.9999)).is_near(1.0, 1e-12)
+}
+
+test "a backdrop covers the screen from as far inside as the README advises" (seed: Int) {
+  var rng = random.new(seed)
+  eye = random_vector(edit rng, rng.choice([0.0, 6.0, 5e6]) else never)
+  camera = Camera(Setup { ..random_camera(edit rng).setup, eye })
+  for (plane, inward) in [(camera.setup.near, 1.0), (camera.setup.far, -1.0)] {
+    largest = (backdrop(camera, plane) + [eye]).map(v => v.max_abs_component()).max() else never
+    expect backdrop_coverage(camera, plane + inward * 1e-14 * largest).is_near(1.0, 1e-5)
+  }
 }
 
 test "vertices of any size come back on the screen and in front of the eye" (seed: Int) {
