@@ -49,12 +49,19 @@ const max_warp = 1e-6
 fn flat_normal<T: Owned>(polygon: [Vertex<T>]) -> Vector? {
   proved require polygon.size > 0
 
-  offsets = polygon.map(vertex => vertex.position - polygon[0].position)
-  longest = try offsets.max_by(offset => offset.max_abs_component())
-  size = longest.max_abs_component()
+  first = polygon[0].position
+  farthest = try polygon.max_by(vertex => (vertex.position - first).max_abs_component())
+  size = (farthest.position - first).max_abs_component()
+  along = (farthest.position - first) / size
 
-  // The widest triangle on the longest offset gives the plane with the least rounding.
-  normals = offsets.map(offset => accurate_cross(longest / size, offset))
-  normal = try unit(try normals.max_by(v => v.max_abs_component()))
-  if offsets.all(offset => normal.dot(offset).abs() <= max_warp * size) { normal } else { none }
+  // The widest triangle on those two vertices gives the plane with the least rounding.
+  var widest = Vector.zero()
+  for vertex in polygon {
+    across = accurate_cross(along, vertex.position - first)
+    if across.max_abs_component() > widest.max_abs_component() { widest = across }
+  }
+
+  normal = try unit(widest)
+  is_flat = polygon.all(vertex => normal.dot(vertex.position - first).abs() <= max_warp * size)
+  if is_flat { normal } else { none }
 }
