@@ -18,8 +18,6 @@ fn middle_of<T: Owned>(outline: [ScreenVertex<T>]) -> Vector {
 
 // Whether a polygon is flat, and doesn't wind around this point of its plane.
 fn leaves_out<T: Owned>(polygon: [Vertex<T>], point: Vector) -> Bool {
-  proved require polygon.size > 0
-
   normal = flat_normal(polygon) else return false
   axis = normal.dominant_axis()
   var turns = 0
@@ -47,9 +45,7 @@ const max_warp = 1e-6
 
 // Returns none if the polygon isn't flat, or is all in one line.
 fn flat_normal<T: Owned>(polygon: [Vertex<T>]) -> Vector? {
-  proved require polygon.size > 0
-
-  first = polygon[0].position
+  first = try polygon.first()?.position
   farthest = try polygon.max_by(vertex => (vertex.position - first).max_abs_component())
   size = (farthest.position - first).max_abs_component()
   along = (farthest.position - first) / size
