@@ -189,8 +189,9 @@ fn main() {
 - Once you've framed points with a margin, near and far cut neither them nor what lies between them,
   however many times you pan, or zoom a parallel camera. Framing leaves room for that: at least 1e-8
   of the view's size, which is the framed height of a parallel lens, or the nearest point's depth
-  with perspective. The limit is that the eye, the points and the one that you move about stay within
-  1e6 times that size of each other, and 1e10 times it of the origin, in a viewport that's at most
+  with perspective. With a `near` of 0, `frame_for_orbiting` also leaves it for coinciding points.
+- That has a limit. The eye, the points and the one that you move about must stay within 1e6 times
+  that size of each other, and within 1e10 times it of the origin, and the viewport can be at most
   1,000 times as wide as it's high. If you zoom or pan farther out, the points may be cut until you
   come back.
 - A move takes about 0.3 microseconds, and framing a million points for orbiting about 15 ms.
@@ -277,8 +278,8 @@ camera that you described is only tested.
 - That `clip` keeps all of the visible part and no more, in the same winding. That's tried on
   convex, concave and self-crossing polygons of 3 to 300 vertices, on closed meshes, and on polygons
   whose arms go around the view.
-- That a flat polygon that's clear of the view comes back empty. That's tried on bands that go around
-  the view, in planes through its faces, edges and corners.
+- That a flat polygon that's clear of the view comes back empty. That's tried on bands that go
+  around the view, in planes through its faces, edges and corners.
 - That a backdrop covers the screen when it's as far inside near or far as this page advises.
 - That cuts have the right attributes, screen points within the viewport, and positions that are
   within rounding of the right place.

@@ -29,6 +29,13 @@ test "a framed wall stays whole when a parallel camera zooms out and back in" {
   }
 }
 
+test "a framed wall comes back whole from a zoom that's far beyond the README's limit" {
+  corners = wall(vec3(0.0, 0.0, 0.0), vec3(3.0, 0.0, -5.0), vec3(0.0, 3.0, 0.0))
+  framed = Camera(facing(vec3(-5.0, 0.0, -3.0), :parallel(20.0))).framing(corners)
+  grabbed = each(corners)
+  expect shows_whole(framed.zoom(grabbed, 1e-12).zoom(grabbed, 1e12), corners)
+}
+
 test "a framed wall stays whole through a long drag" {
   lens = each(setup_a().lens, setup_b().lens)
   size = each(100.0, 0.01)
