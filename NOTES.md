@@ -51,9 +51,11 @@ None.
   unless the polygon's plane holds an edge or a corner of the view. Then it can add a join.
 - For rule 14, a polygon is flat if it's within a millionth of its size from one plane.
 - `clip` doesn't refuse a polygon that's too large to cut accurately. Seen from 2 units up, a floor
-  that's 1e12 wide is right to within a pixel, but one that's 1e18 wide can lose 40% of its picture.
+  that's 1e12 wide is right to within a pixel, but one that reaches 1e18 each way can lose all of
+  its picture.
 - A polygon that isn't flat keeps its visible edges, but the outline between them is only one of
-  the ways to close it, and can change as the camera moves.
+  the ways to close it, and can change as the camera moves. So it can lose part of its picture at
+  the near plane.
 - `blend` is called from the end of the edge that's nearer the cut, so `t` is at most 0.5. It may be
   called for points that a later plane trims away.
 - `ray` and `unproject` accept positions outside the viewport.
