@@ -40,6 +40,12 @@ pub fn bad_numbers() -> List<F64> {
   [F64.nan(), F64.infinity(), -F64.infinity(), over, -over]
 }
 
+// What a call's failure says, or none if it succeeds.
+pub fn failure_of<T, E: Shown>(call: fn() -> T fails E) -> Text? {
+  _ = call() catch failure { return "{failure}" }
+  none
+}
+
 pub fn between(edit rng: Rng, low: F64, high: F64) -> F64 { low + (high - low) * rng.float() }
 
 pub fn random_vector(edit rng: Rng, reach: F64) -> Vector {

@@ -1,5 +1,7 @@
 import random
-import ./fixtures { between, depth_of, parallel_setup, random_camera, random_vector, square_setup }
+import ./fixtures {
+  between, depth_of, facing, failure_of, parallel_setup, random_camera, random_vector, square_setup,
+}
 
 fn flat_square() -> List<Vector> {
   [vec3(10.0, 20.0, 7.0), vec3(18.0, 20.0, 7.0), vec3(18.0, 28.0, 7.0), vec3(10.0, 28.0, 7.0)]
@@ -45,6 +47,14 @@ test "a parallel camera's far plane goes back no more than it has to" {
   Setup { eye, far, .. } = camera.setup
   expect eye.x == 2.0 and eye.y == 0.0
   expect is_just_over(eye.z, 2.0) and is_just_over(far, eye.z + 500.0)
+}
+
+test "near and far each keep 1e-8 of a parallel view's height from the points" {
+  before = Camera(facing(vec3(0.0, 0.0, -1.0), :parallel(20.0)))
+  Setup { eye, lens, far, .. } = before.framing([Vector.zero(), vec3(0.0, 18.0, -500.0)]).setup
+  expect (eye - vec3(0.0, 9.0, 1.0000002)).max_abs_component() <= 0.5e-7
+  expect lens is :parallel(height) and height.is_near(20.0, 0.5e-7)
+  expect far.is_near(501.0000004, 0.5e-7)
 }
 
 // At a depth of near, this wall's corner would be right on the viewport's.
@@ -102,6 +112,13 @@ test "what can't be framed is refused" {
   expect camera.framing(flat_square() + [vec3(F64.nan(), 0.0, 0.0)]) fails :bad_point(4)
   expect camera.framing(flat_square(), each(-0.1, 0.5, F64.nan())) fails :bad_margin
   expect camera.framing([vec3(-1e100, 0.0, 0.0), vec3(1e100, 0.0, 0.0)]) fails :cannot_fit
+}
+
+test "a refusal to frame says what's wrong" {
+  camera = Camera(facing(vec3(0.0, 0.0, -1.0)))
+  expect failure_of(() => camera.framing([])) == "there are no points to frame"
+  expect failure_of(() => camera.framing(flat_square(), 0.5))
+    == "the margin must be at least 0 and less than 0.5"
 }
 
 test "a point is accepted up to 1e100, and a margin up to just under a half" {

@@ -1,7 +1,7 @@
 import random { Rng }
 import ./fixtures {
-  bad_numbers, between, depth_of, has_eye_at, is_close, random_camera, random_screen_point, setup_a,
-  setup_b, shows_at,
+  bad_numbers, between, depth_of, failure_of, has_eye_at, is_close, random_camera,
+  random_screen_point, setup_a, setup_b, shows_at,
 }
 
 test "panning slides the eye until the point is under the pointer" {
@@ -101,6 +101,14 @@ test "a parallel zoom changes the height and slides, however close the point is"
   expect zoomed.setup == Setup { ..setup_b(), eye: zoomed.setup.eye, lens: :parallel(height) }
 }
 
+test "a zoom can be about a point that's outside the viewport" {
+  point = vec3(40.0, 0.0, 0.0)
+  expect Camera(setup_a()).zoom(point, 2.0).setup
+    == Setup { ..setup_a(), eye: vec3(20.0, 0.0, 5.0) }
+  expect Camera(setup_b()).zoom(point, 2.0).setup
+    == Setup { ..setup_b(), eye: vec3(20.0, 0.0, 10.0), lens: :parallel(10.0) }
+}
+
 test "a zoom that doesn't make its point deeper leaves far alone" {
   expect Camera(setup_a()).zoom(vec3(0.0, 0.0, each(-80.0, -500.0)), each(1.0, 1.1)).setup.far
     == 100.0
@@ -135,6 +143,11 @@ test "zooming refuses a bad factor or point" {
   expect camera.zoom(vec3(0.0, 0.0, 11.0), 2.0) fails :not_in_front
   expect Camera(setup_a()).zoom(vec3(4.0, 0.0, 10.0), 2.0) fails :not_in_front
   expect has_eye_at(Camera(setup_b()).zoom(vec3(4.0, 0.0, 10.0), 2.0), 2.0, 0.0, 10.0)
+}
+
+test "a refusal to zoom says what's wrong" {
+  expect failure_of(() => Camera(setup_a()).zoom(Vector.zero(), 0.0))
+    == "the zoom factor must be over 0 and at most 1e100"
 }
 
 test "a zoom fails if its camera is out of range, or has too few digits" {

@@ -1,4 +1,4 @@
-import ./fixtures { clip_positions, facing, parallel_setup, square_setup }
+import ./fixtures { clip_positions, facing, failure_of, parallel_setup, square_setup }
 
 fn never_blends(_a: Text, _b: Text, _t: F64) -> Text { panic("nothing should be blended") }
 
@@ -169,6 +169,15 @@ test "what isn't a polygon is refused" {
   bad = vec3(0.0, each(F64.nan(), F64.infinity(), -1e101), -5.0)
   expect clip_positions(camera, List.filled(each(0..3), good)) fails :too_few_vertices
   expect clip_positions(camera, [good, bad, good]) fails :bad_vertex(1)
+}
+
+test "a refusal to clip says what's wrong" {
+  camera = Camera(facing(vec3(0.0, 0.0, -1.0)))
+  good = vec3(0.0, 0.0, -5.0)
+  expect failure_of(() => clip_positions(camera, [good, good]))
+    == "a polygon needs at least three vertices"
+  expect failure_of(() => clip_positions(camera, [good, vec3(2e100, 0.0, -5.0), good]))
+    == "the coordinates of vertex 1 must be within 1e100 of 0"
 }
 
 // The proofs that no visible polygon is thrown away rely on this.

@@ -332,6 +332,52 @@ test "a round room with many walls covers the screen exactly once" (seed: Int) {
   expect area.is_near(200.0 * 200.0, 1e-6)
 }
 
+// Its outline is all seams, and the winding test would throw it away if it counted as flat.
+test "a quad that isn't flat keeps its outline when it has no edge in view" {
+  camera = Camera(Setup { ..facing(vec3(0.0, 0.0, -1.0)), far: 10.0 })
+  quad = [
+    vec3(-80.0, -50.0, 0.0),
+    vec3(20.0, 10.0, -20.0),
+    vec3(20.0, -90.0, 90.0),
+    vec3(30.0, 30.0, 60.0),
+  ]
+
+  screens = clip_positions(camera, quad).map(vertex => vertex.screen)
+  expect screens.map(at => (at.x.round_to(6), at.y.round_to(6), at.depth.round_to(6)))
+    == [(217.391304, 600.0, 10.0), (800.0, 356.363636, 10.0), (800.0, 600.0, 6.707617)]
+}
+
+test "a quad that isn't flat loses part of what its triangles show at the near plane" {
+  camera = Camera(facing(vec3(0.0, -1.0, -1.0)))
+  (a, b) = (vec3(-10.0, -4.0, -9.0), vec3(0.0, -1.0, -9.0))
+  (c, d) = (vec3(0.0, -1.0, 1.0), vec3(-10.0, -1.0, 1.0))
+  expect screen_area(clip_positions(camera, [a, b, c, d])).is_near(119_502.847, 0.5e-3)
+  expect screen_area(clip_positions(camera, [a, b, c])).is_near(121_139.514, 0.5e-3)
+  expect screen_area(clip_positions(camera, [a, c, d])).is_near(27_461.695, 0.5e-3)
+}
+
+// It's one polygon, which goes around the wall, in to the window, and around that the other way.
+fn wall_with_window(half: F64) -> List<Vector> {
+  wall = [(-50.0, -50.0), (50.0, -50.0), (50.0, 50.0), (-50.0, 50.0), (-50.0, -50.0)]
+  window = [(-half, -half), (-half, half), (half, half), (half, -half), (-half, -half)]
+  (wall[..] + window).map(((x, y)) => vec3(x, y, -5.0))
+}
+
+test "a wall covers all of the screen but its window, and none if the view fits through that" {
+  camera = Camera(facing(vec3(0.0, 0.0, -1.0)))
+  clipped = clip_positions(camera, wall_with_window(1.0))
+  expect screen_area(clipped).is_near(465_600.0, 0.5e-3)
+
+  outline = clipped.map(vertex => vec2(vertex.screen.x, vertex.screen.y))
+  for x in [1.0, 339.999, 340.001, 459.999, 460.001, 799.0] {
+    for y in [1.0, 239.999, 240.001, 359.999, 360.001, 599.0] {
+      expect (winding(outline, vec2(x, y)) == 0) == (340.0 < x < 460.0 and 240.0 < y < 360.0)
+    }
+  }
+
+  expect clip_positions(camera, wall_with_window(20.0)).is_empty()
+}
+
 fn backdrop(camera: Camera, depth: F64) -> List<Vector> {
   Viewport { x, y, width, height } = camera.setup.viewport
   [(0.0, 0.0), (1.0, 0.0), (1.0, 1.0), (0.0, 1.0)].map(((across, down)) => {

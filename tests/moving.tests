@@ -1,9 +1,31 @@
 // The rules that all moves share, tried where rounding is most likely to break them.
 import random { Rng }
 import ../fixtures {
-  between, depth_of, random_camera, random_screen_point, random_vector, shows_at,
+  between, depth_of, has_eye_at, random_camera, random_screen_point, random_vector, setup_a,
+  setup_b, shows_at,
 }
-import ../frustum { Camera, LensChoice, MoveError, ScreenPoint, Setup, Vector }
+import ../frustum { Camera, Lens, LensChoice, MoveError, ScreenPoint, Setup, Vector }
+
+// Each move starts from where the last one left the eye, whatever run that one was part of.
+test "pans, a zoom and an orbit can follow one another" {
+  (setup, zoomed_depth, last_lens) =
+    each((setup_a(), 5.0, setup_a().lens), (setup_b(), 10.0, Lens.parallel(10.0)))
+  origin = Vector.zero()
+  var camera = Camera(setup).pan(origin, 460.0, 270.0)
+  expect has_eye_at(camera, -2.0, -1.0, 10.0)
+
+  camera = camera.zoom(origin, 2.0)
+  expect has_eye_at(camera, -1.0, -0.5, zoomed_depth)
+
+  camera = camera.pan(origin, 400.0, 300.0)
+  expect has_eye_at(camera, 0.0, 0.0, zoomed_depth)
+
+  camera = camera.orbit(origin, 90.0.to_radians(), 0.0)
+  expect has_eye_at(camera, zoomed_depth, 0.0, 0.0)
+
+  camera = camera.pan(origin, 460.0, 270.0)
+  expect has_eye_at(camera, zoomed_depth, -0.5, 1.0) and camera.setup.lens == last_lens
+}
 
 // Most of these are on one of the view's faces, edges or corners.
 fn random_rim_point(edit rng: Rng, camera: Camera) -> ScreenPoint {
