@@ -18,8 +18,9 @@ pub fn square_setup() -> Setup {
 // It sees from -10 to 10 in both x and y, right from the eye.
 pub fn parallel_setup() -> Setup { Setup { ..square_setup(), lens: :parallel(20.0), near: 0.0 } }
 
-// These two look at the origin from 10 units up the z axis, and show 20 units of height there.
-pub fn setup_a() -> Setup {
+// These two have a viewport of 800 by 600. They look at the origin from 10 units up the z axis, and
+// show 20 units of height there.
+pub fn landscape_perspective() -> Setup {
   Setup {
     ..square_setup(),
     eye: vec3(0.0, 0.0, 10.0),
@@ -27,11 +28,11 @@ pub fn setup_a() -> Setup {
   }
 }
 
-pub fn setup_b() -> Setup { Setup { ..setup_a(), lens: :parallel(20.0) } }
+pub fn landscape_parallel() -> Setup { Setup { ..landscape_perspective(), lens: :parallel(20.0) } }
 
 // It looks from the origin, with the viewport, near and far of those two.
-pub fn facing(direction: Vector, lens: Lens = setup_a().lens) -> Setup {
-  Setup { ..setup_a(), eye: vec3(0.0, 0.0, 0.0), direction, lens }
+pub fn facing(direction: Vector, lens: Lens = landscape_perspective().lens) -> Setup {
+  Setup { ..landscape_perspective(), eye: vec3(0.0, 0.0, 0.0), direction, lens }
 }
 
 // The numbers that every move refuses.

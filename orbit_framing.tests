@@ -1,7 +1,7 @@
 import random
 import ./fixtures {
-  bad_numbers, between, depth_of, facing, has_eye_at, is_close, random_camera, random_vector,
-  setup_a, setup_b, shows_at,
+  bad_numbers, between, depth_of, facing, has_eye_at, is_close, landscape_parallel,
+  landscape_perspective, random_camera, random_vector, shows_at,
 }
 
 // These fit in a ball of radius 5 about (4, 4, 0).
@@ -11,26 +11,29 @@ fn three_points() -> List<Vector> {
 
 test "a perspective camera backs off until the ball fits, and far goes to twice its depth" {
   (far, new_far) = each((100.0, 100.0), (10.0, 16.666667))
-  (camera, pivot) = Camera(Setup { ..setup_a(), far }).frame_for_orbiting(three_points(), 0.125)
+  (camera, pivot) =
+    Camera(Setup { ..landscape_perspective(), far }).frame_for_orbiting(three_points(), 0.125)
   expect pivot == vec3(4.0, 4.0, 0.0) and has_eye_at(camera, 4.0, 4.0, 8.333333)
   expect camera.setup.far.is_near(new_far, 0.5e-6)
-  expect camera.setup == Setup { ..setup_a(), eye: camera.setup.eye, far: camera.setup.far }
+  expect camera.setup
+    == Setup { ..landscape_perspective(), eye: camera.setup.eye, far: camera.setup.far }
 }
 
 test "a parallel camera fits the ball to the viewport's shorter side" {
   (width, expected) = each((800.0, 13.333333), (300.0, 26.666667))
-  before = Camera(Setup { ..setup_b(), viewport: Viewport { width, height: 600.0 } })
+  before = Camera(Setup { ..landscape_parallel(), viewport: Viewport { width, height: 600.0 } })
   (camera, pivot) = before.frame_for_orbiting(three_points(), 0.125)
   expect pivot == vec3(4.0, 4.0, 0.0) and has_eye_at(camera, 4.0, 4.0, 12.0)
   expect camera.setup.lens is :parallel(height) and height.is_near(expected, 0.5e-6)
 }
 
 test "the ball's margin is a twentieth of the viewport unless it's set" {
-  expect Camera(setup_b()).frame_for_orbiting(three_points()).0.setup.lens == :parallel(10.0 / 0.9)
+  expect Camera(landscape_parallel()).frame_for_orbiting(three_points()).0.setup.lens
+    == :parallel(10.0 / 0.9)
 }
 
 test "points that coincide are the pivot, at twice near, and the lens stays" {
-  setup = each(setup_a(), setup_b())
+  setup = each(landscape_perspective(), landscape_parallel())
   point = vec3(1.0, 2.0, 3.0)
   (camera, pivot) = Camera(setup).frame_for_orbiting(List.filled(each(1, 3), point))
   expect pivot == point
@@ -39,7 +42,7 @@ test "points that coincide are the pivot, at twice near, and the lens stays" {
 }
 
 test "points that coincide are just past a near of 0" {
-  setup = Setup { ..setup_b(), near: 0.0 }
+  setup = Setup { ..landscape_parallel(), near: 0.0 }
   point = vec3(1.0, 2.0, 3.0)
   (camera, pivot) = Camera(setup).frame_for_orbiting(List.filled(each(1, 3), point))
   expect pivot == point and 0.0 < depth_of(camera, pivot) < 0.5e-6
@@ -82,14 +85,15 @@ test "a parallel camera frames points however close, and zooms in down to one li
 }
 
 test "points that count as coinciding still widen a lens that's too narrow for them" {
-  before = Camera(Setup { ..setup_b(), lens: :parallel(1e-20) })
+  before = Camera(Setup { ..landscape_parallel(), lens: :parallel(1e-20) })
   points = [vec3(0.0, -1e-12, 0.0), vec3(0.0, 1e-12, 0.0)]
   expect before.frame_for_orbiting(points, 0.25).0.setup.lens == :parallel(4e-12)
 }
 
 test "framed points stay in view, and the pivot in the middle, through 100,000 small orbits" {
   points = three_points()
-  (framed, pivot) = Camera(each(setup_a(), setup_b())).frame_for_orbiting(points, 0.125)
+  (framed, pivot) =
+    Camera(each(landscape_perspective(), landscape_parallel())).frame_for_orbiting(points, 0.125)
   var camera = framed
   for step in 0..100_000 {
     // The tilts go from one stop to the other, and push against each for a while.
@@ -101,7 +105,8 @@ test "framed points stay in view, and the pivot in the middle, through 100,000 s
 // Out here, each orbit should move the eye by less than the gap between one F64 and the next.
 test "rounding doesn't add up over 100,000 tiny orbits far from the origin" {
   points = three_points().map(point => point + vec3(1e12, 1e12, 1e12))
-  (framed, pivot) = Camera(each(setup_a(), setup_b())).frame_for_orbiting(points, 0.01)
+  (framed, pivot) =
+    Camera(each(landscape_perspective(), landscape_parallel())).frame_for_orbiting(points, 0.01)
   var camera = framed
   for _ in 0..100_000 {
     camera = camera.orbit(pivot, 4e-6, 4e-6)
@@ -172,7 +177,7 @@ test "an orbit loses no framed point, even if the margin and near are below roun
 }
 
 test "framing for orbiting refuses what framing does" {
-  camera = Camera(each(setup_a(), setup_b()))
+  camera = Camera(each(landscape_perspective(), landscape_parallel()))
   bad = each(bad_numbers())
   expect camera.frame_for_orbiting([]) fails :no_points
   expect camera.frame_for_orbiting(three_points() + [vec3(bad, 0.0, 0.0)]) fails :bad_point(3)
@@ -185,12 +190,16 @@ test "framing for orbiting refuses what framing does" {
 }
 
 test "framing for orbiting fails if rounding would leave the pivot off center" {
-  camera = Camera(Setup { ..each(setup_a(), setup_b()), direction: vec3(0.3, -0.7, 0.2) })
+  camera = Camera(Setup {
+    ..each(landscape_perspective(), landscape_parallel()),
+    direction: vec3(0.3, -0.7, 0.2),
+  })
+
   points = three_points().map(point => point + vec3(1e15, 1e15, 1e15))
   expect camera.frame_for_orbiting(points) fails :cannot_fit
 }
 
 test "a view that's narrower than its own rounding can't hold a ball" {
-  camera = Camera(Setup { ..setup_a(), lens: :perspective(1e-15) })
+  camera = Camera(Setup { ..landscape_perspective(), lens: :perspective(1e-15) })
   expect camera.frame_for_orbiting(three_points()) fails :cannot_fit
 }

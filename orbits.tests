@@ -1,12 +1,12 @@
 import random
 import extra/space { Quat }
 import ./fixtures {
-  bad_numbers, between, depth_of, has_eye_at, is_close, random_camera, random_screen_point,
-  random_vector, setup_a, setup_b, shows_at,
+  bad_numbers, between, depth_of, has_eye_at, is_close, landscape_parallel, landscape_perspective,
+  random_camera, random_screen_point, random_vector, shows_at,
 }
 
 test "a turn is counterclockwise from above, and a positive tilt looks down" {
-  camera = Camera(each(setup_a(), setup_b()))
+  camera = Camera(each(landscape_perspective(), landscape_parallel()))
   pivot = vec3(2.0, 0.0, 0.0)
   orbited = camera.orbit(pivot, 90.0.to_radians(), 0.0)
   expect has_eye_at(orbited, 12.0, 0.0, 2.0) and is_close(orbited.forward, vec3(-1.0, 0.0, 0.0))
@@ -18,7 +18,7 @@ test "a turn is counterclockwise from above, and a positive tilt looks down" {
 
 test "tilting stops short of straight down or up, and the turn still applies" {
   way = each(1.0, -1.0)
-  stopped = Camera(setup_a()).orbit(Vector.zero(), 0.0, way * 120.0.to_radians())
+  stopped = Camera(landscape_perspective()).orbit(Vector.zero(), 0.0, way * 120.0.to_radians())
   expect is_close(stopped.setup.eye, vec3(0.0, way * 10.0, 0.00001))
   expect is_close(stopped.right, vec3(1.0, 0.0, 0.0))
 
@@ -29,7 +29,7 @@ test "tilting stops short of straight down or up, and the turn still applies" {
 
 test "a camera that's already closer to the pole can only tilt away" {
   way = each(1.0, -1.0)
-  camera = Camera(Setup { ..setup_a(), direction: vec3(0.0, -way, -1e-9) })
+  camera = Camera(Setup { ..landscape_perspective(), direction: vec3(0.0, -way, -1e-9) })
   (tilt, angle) = each((1.0, 1e-9), (1e-10, 1e-9), (0.0, 1e-9), (-2e-9, 3e-9), (-0.5, 0.5 + 1e-9))
   forward = camera.orbit(Vector.zero(), 90.0.to_radians(), way * tilt).forward
   expect (forward - vec3(-angle.sin(), -way * angle.cos(), 0.0)).length() < 1e-15
@@ -84,7 +84,7 @@ test "however long I orbit, the pivot stays, the horizon is level and nothing fl
 
 test "an earlier orbit doesn't affect one about another pivot, or one after another move" {
   pivot = vec3(2.0, 0.0, 0.0)
-  orbited = Camera(each(setup_a(), setup_b())).orbit(pivot, 0.3, 0.2)
+  orbited = Camera(each(landscape_perspective(), landscape_parallel())).orbit(pivot, 0.3, 0.2)
   (camera, next) = each(
     (orbited, vec3(2.0, 0.0, 1.0)),
     (orbited.pan(pivot, 100.0, 100.0), pivot),
@@ -97,13 +97,17 @@ test "an earlier orbit doesn't affect one about another pivot, or one after anot
 }
 
 test "the length of up doesn't matter to an orbit" {
-  camera = Camera(Setup { ..setup_a(), up: vec3(0.0, each(5e-324, 1e-200, F64.max_value()), 0.0) })
+  camera = Camera(Setup {
+    ..landscape_perspective(),
+    up: vec3(0.0, each(5e-324, 1e-200, F64.max_value()), 0.0),
+  })
+
   orbited = camera.orbit(Vector.zero(), 90.0.to_radians(), 30.0.to_radians())
   expect has_eye_at(orbited, 8.660254, 5.0, 0.0)
 }
 
 test "orbiting accepts numbers up to 1e100, and no others" {
-  camera = Camera(each(setup_a(), setup_b()))
+  camera = Camera(each(landscape_perspective(), landscape_parallel()))
   expect shows_at(camera.orbit(Vector.zero(), 1e100, -1e100), Vector.zero(), 400.0, 300.0)
 
   bad = each(bad_numbers())
@@ -114,7 +118,11 @@ test "orbiting accepts numbers up to 1e100, and no others" {
 }
 
 test "an orbit fails if rounding would shift a pivot that's in view" {
-  camera = Camera(Setup { ..each(setup_a(), setup_b()), eye: vec3(1e15, 0.0, 10.0) })
+  camera = Camera(Setup {
+    ..each(landscape_perspective(), landscape_parallel()),
+    eye: vec3(1e15, 0.0, 10.0),
+  })
+
   expect camera.orbit(vec3(1e15, 0.0, 0.0), 0.5, 0.0) fails :imprecise
   expect camera.orbit(vec3(1e15, 0.0, 20.0), 0.5, 0.0) succeeds
 }

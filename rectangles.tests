@@ -1,6 +1,7 @@
 import random { Rng }
 import ./fixtures {
-  bad_numbers, depth_of, facing, mix_vectors, random_camera, random_vector, setup_a, setup_b,
+  bad_numbers, depth_of, facing, landscape_parallel, landscape_perspective, mix_vectors,
+  random_camera, random_vector,
 }
 
 // This compares the left, top, right and bottom to six places.
@@ -14,27 +15,27 @@ test "a box in view has the rectangle of its corners, whichever two are given" {
   (corner, opposite) =
     each((vec3(-1.0, -1.0, 0.0), vec3(2.0, 1.0, 5.0)), (vec3(2.0, -1.0, 5.0), vec3(-1.0, 1.0, 0.0)))
 
-  expect Camera(setup_a()).frames(corner, opposite, [340.0, 240.0, 520.0, 360.0])
-  expect Camera(setup_b()).frames(corner, opposite, [370.0, 270.0, 460.0, 330.0])
+  expect Camera(landscape_perspective()).frames(corner, opposite, [340.0, 240.0, 520.0, 360.0])
+  expect Camera(landscape_parallel()).frames(corner, opposite, [370.0, 270.0, 460.0, 330.0])
 }
 
 test "a rectangle moves with the viewport" {
   (corner, opposite) = (vec3(2.0, 1.0, 0.0), vec3(4.0, 3.0, 5.0))
-  expect Camera(setup_a()).frames(corner, opposite, [460.0, 120.0, 640.0, 270.0])
+  expect Camera(landscape_perspective()).frames(corner, opposite, [460.0, 120.0, 640.0, 270.0])
 
-  viewport = Viewport { ..setup_a().viewport, x: 100.0, y: 50.0 }
-  moved = Camera(Setup { ..setup_a(), viewport })
+  viewport = Viewport { ..landscape_perspective().viewport, x: 100.0, y: 50.0 }
+  moved = Camera(Setup { ..landscape_perspective(), viewport })
   expect moved.frames(corner, opposite, [560.0, 170.0, 740.0, 320.0])
 }
 
 test "a rectangle is trimmed at the viewport's edge" {
   (corner, opposite) = (vec3(10.0, -1.0, 0.0), vec3(20.0, 1.0, 5.0))
-  expect Camera(setup_a()).frames(corner, opposite, [700.0, 240.0, 800.0, 360.0])
-  expect Camera(setup_b()).frames(corner, opposite, [700.0, 270.0, 800.0, 330.0])
+  expect Camera(landscape_perspective()).frames(corner, opposite, [700.0, 240.0, 800.0, 360.0])
+  expect Camera(landscape_parallel()).frames(corner, opposite, [700.0, 270.0, 800.0, 330.0])
 }
 
 test "a wall with no corner in view fills the viewport" {
-  camera = Camera(each(setup_a(), setup_b()))
+  camera = Camera(each(landscape_perspective(), landscape_parallel()))
   half = each(500.0, 1e100)
   expect camera.screen_rectangle(vec3(-half, -half, -1.0), vec3(half, half, 0.0))
     == ScreenRectangle { left: 0.0, top: 0.0, right: 800.0, bottom: 600.0 }
@@ -42,39 +43,39 @@ test "a wall with no corner in view fills the viewport" {
 
 test "corners beyond far count" {
   (corner, opposite) = (vec3(2.0, 1.0, -190.0), vec3(4.0, 3.0, 0.0))
-  expect Camera(setup_a()).frames(corner, opposite, [403.0, 210.0, 520.0, 298.5])
-  expect Camera(setup_b()).frames(corner, opposite, [460.0, 210.0, 520.0, 270.0])
+  expect Camera(landscape_perspective()).frames(corner, opposite, [403.0, 210.0, 520.0, 298.5])
+  expect Camera(landscape_parallel()).frames(corner, opposite, [460.0, 210.0, 520.0, 270.0])
 }
 
 test "corners closer than near count, down to a thousandth of it" {
   depth = each(0.5, 1.0.ldexp(-9))
   (corner, opposite) = (vec3(0.0, 0.0, 0.0), vec3(depth, depth / 2.0, 10.0 - depth))
-  expect Camera(setup_a()).frames(corner, opposite, [400.0, 150.0, 700.0, 300.0])
+  expect Camera(landscape_perspective()).frames(corner, opposite, [400.0, 150.0, 700.0, 300.0])
 }
 
 test "a corner that's closer than that counts as level with the eye" {
   depth = each(1.0.ldexp(-10), 1.0.ldexp(-30), 0.0)
   (corner, opposite) = (vec3(0.0, 0.0, 0.0), vec3(0.001, 0.0005, 10.0 - depth))
-  expect Camera(setup_a()).frames(corner, opposite, [400.0, 150.0, 700.0, 300.0])
+  expect Camera(landscape_perspective()).frames(corner, opposite, [400.0, 150.0, 700.0, 300.0])
 }
 
 test "a turned camera frames a cube" {
   (eye, direction) = (vec3(6.0, 0.0, 8.0), vec3(-6.0, 0.0, -8.0))
   (corner, opposite) = (vec3(-1.0, -1.0, -1.0), vec3(1.0, 1.0, 1.0))
-  a = Camera(Setup { ..setup_a(), eye, direction })
-  b = Camera(Setup { ..setup_b(), eye, direction })
+  a = Camera(Setup { ..landscape_perspective(), eye, direction })
+  b = Camera(Setup { ..landscape_parallel(), eye, direction })
   expect a.frames(corner, opposite, [357.142857, 265.116279, 441.176471, 334.883721])
   expect b.frames(corner, opposite, [358.0, 270.0, 442.0, 330.0])
 }
 
 test "a single point has a rectangle, and so has a box that only touches the viewport's edge" {
-  camera = Camera(each(setup_a(), setup_b()))
+  camera = Camera(each(landscape_perspective(), landscape_parallel()))
   expect camera.frames(vec3(4.0, 0.0, 0.0), vec3(4.0, 0.0, 0.0), [520.0, 300.0, 520.0, 300.0])
   expect camera.frames(vec3(0.0, 10.0, 0.0), vec3(4.0, 20.0, 0.0), [400.0, 0.0, 520.0, 0.0])
 }
 
 test "a box that's outside has no rectangle" {
-  camera = Camera(each(setup_a(), setup_b()))
+  camera = Camera(each(landscape_perspective(), landscape_parallel()))
   expect camera.screen_rectangle(vec3(30.0, -1.0, 0.0), vec3(40.0, 1.0, 5.0)) is none
   expect camera.screen_rectangle(vec3(-1.0, -1.0, -200.0), vec3(1.0, 1.0, -150.0)) is none
   expect camera.screen_rectangle(vec3(-1.0, -1.0, 9.25), vec3(1.0, 1.0, 9.75)) is none
@@ -82,7 +83,7 @@ test "a box that's outside has no rectangle" {
 
 // These are so long that `classify` can't tell their distance from the view from rounding.
 test "a partial box has no rectangle if it misses the viewport or is behind the camera" {
-  camera = Camera(each(setup_a(), setup_b()))
+  camera = Camera(each(landscape_perspective(), landscape_parallel()))
   (outward, start) = each(
     (vec3(1.0, 0.0, 0.0), 30.0),
     (vec3(-1.0, 0.0, 0.0), 30.0),
@@ -97,12 +98,12 @@ test "a partial box has no rectangle if it misses the viewport or is behind the 
 
 test "a box's far end doesn't blur its near one" {
   (corner, opposite) = (vec3(2.0, 1.0, 0.0), vec3(1e100, 3.0, -1e100))
-  expect Camera(setup_a()).frames(corner, opposite, [400.0, 210.0, 800.0, 300.0])
-  expect Camera(setup_b()).frames(corner, opposite, [460.0, 210.0, 800.0, 270.0])
+  expect Camera(landscape_perspective()).frames(corner, opposite, [400.0, 210.0, 800.0, 300.0])
+  expect Camera(landscape_parallel()).frames(corner, opposite, [460.0, 210.0, 800.0, 270.0])
 }
 
 test "a box with a coordinate that's out of range is refused" {
-  camera = Camera(each(setup_a(), setup_b()))
+  camera = Camera(each(landscape_perspective(), landscape_parallel()))
   for bad in bad_numbers() + [2e100] {
     for corner in [vec3(bad, 0.0, 0.0), vec3(0.0, bad, 0.0), vec3(0.0, 0.0, bad)] {
       expect camera.screen_rectangle(corner, vec3(1.0, 1.0, 1.0)) fails BadBox {}
@@ -115,14 +116,14 @@ test "a box with a coordinate that's out of range is refused" {
 
 test "a box that runs past the eye is framed on its own side of the screen" {
   (corner, opposite) = (vec3(2.0, 1.0, 0.0), vec3(4.0, 3.0, each(10.0, 20.0, 1e100)))
-  expect Camera(setup_a()).frames(corner, opposite, [460.0, 0.0, 800.0, 270.0])
-  expect Camera(setup_b()).frames(corner, opposite, [460.0, 210.0, 520.0, 270.0])
+  expect Camera(landscape_perspective()).frames(corner, opposite, [460.0, 0.0, 800.0, 270.0])
+  expect Camera(landscape_parallel()).frames(corner, opposite, [460.0, 210.0, 520.0, 270.0])
 }
 
 test "a frame doesn't jump as a corner passes the eye" {
   back = 10.0 + each(-0.1, -1e-9, 0.0, 1e-9, 0.1)
   (corner, opposite) = (vec3(2.0, -0.5, 0.0), vec3(4.0, 0.5, back))
-  expect Camera(setup_a()).frames(corner, opposite, [460.0, 0.0, 800.0, 600.0])
+  expect Camera(landscape_perspective()).frames(corner, opposite, [460.0, 0.0, 800.0, 600.0])
 }
 
 test "a corner that's level with a turned eye, or almost so, adds nothing on the wrong side" {
@@ -147,20 +148,20 @@ test "a corner that's level with a turned eye, or almost so, adds nothing on the
 }
 
 test "a box around the eye fills the viewport" {
-  camera = Camera(each(setup_a(), setup_b()))
+  camera = Camera(each(landscape_perspective(), landscape_parallel()))
   half = each(50.0, 1e100)
   expect camera.frames(vec3(-half, -half, -half), vec3(half, half, half), [0.0, 0.0, 800.0, 600.0])
 }
 
 test "a floor that runs under the eye, or up to it, is framed from its far edge down" {
-  camera = Camera(setup_a())
+  camera = Camera(landscape_perspective())
   corner = vec3(-1e6, -3.0, -10.0)
   expect camera.frames(corner, vec3(1e6, -2.0, 1e6), [0.0, 330.0, 800.0, 600.0])
   expect camera.frames(corner, vec3(1e6, 0.0, 20.0), [0.0, 300.0, 800.0, 600.0])
 }
 
 test "what's behind a parallel camera adds nothing to a rectangle" {
-  camera = Camera(Setup { ..setup_b(), direction: vec3(3.0, 0.0, -4.0) })
+  camera = Camera(Setup { ..landscape_parallel(), direction: vec3(3.0, 0.0, -4.0) })
 
   // This rod passes through the eye, so its back end would land to the right of the middle.
   back = vec3(0.0, 0.0, each(10.0, 15.0, 1e100))
@@ -173,25 +174,30 @@ test "what's behind a parallel camera adds nothing to a rectangle" {
 }
 
 test "a box's corners behind a parallel camera don't count" {
-  camera = Camera(Setup { ..setup_b(), eye: vec3(6.0, 0.0, 8.0), direction: vec3(-6.0, 0.0, -8.0) })
+  camera = Camera(Setup {
+    ..landscape_parallel(),
+    eye: vec3(6.0, 0.0, 8.0),
+    direction: vec3(-6.0, 0.0, -8.0),
+  })
+
   expect camera.frames(vec3(0.0, -1.0, 0.0), vec3(2.0, 1.0, 20.0), [175.0, 270.0, 448.0, 330.0])
 }
 
 test "a box that's level with the eye only has a rectangle with a parallel lens" {
   (corner, opposite) = (vec3(2.0, 1.0, 10.0), vec3(1e100, 3.0, 10.0))
-  expect Camera(setup_a()).screen_rectangle(corner, opposite) is none
-  expect Camera(Setup { ..setup_b(), near: 0.0 })
+  expect Camera(landscape_perspective()).screen_rectangle(corner, opposite) is none
+  expect Camera(Setup { ..landscape_parallel(), near: 0.0 })
     .frames(corner, opposite, [460.0, 210.0, 800.0, 270.0])
 }
 
 test "a cut keeps its precision however far away the edge's ends are" {
   (corner, opposite) = (vec3(2.0, 1.0, -1e100), vec3(4.0, 3.0, 1e100))
-  expect Camera(setup_a()).frames(corner, opposite, [400.0, 0.0, 800.0, 300.0])
-  expect Camera(setup_b()).frames(corner, opposite, [460.0, 210.0, 520.0, 270.0])
+  expect Camera(landscape_perspective()).frames(corner, opposite, [400.0, 0.0, 800.0, 300.0])
+  expect Camera(landscape_parallel()).frames(corner, opposite, [460.0, 210.0, 520.0, 270.0])
 }
 
 test "a cut isn't lost when it's too small a fraction of its edge for an F64" {
-  camera = Camera(Setup { ..setup_a(), eye: vec3(0.0, 0.0, 0.0), near: 1e-251 })
+  camera = Camera(Setup { ..landscape_perspective(), eye: vec3(0.0, 0.0, 0.0), near: 1e-251 })
   (corner, opposite) = (vec3(1e-251, 0.0, -1e-250), vec3(1e-251, 0.0, 1e100))
   screen = camera.project(vec3(1e-251, 0.0, -2e-251)) else never
   expect camera.screen_rectangle(corner, opposite) is some(rectangle)

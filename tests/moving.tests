@@ -1,15 +1,17 @@
 // The rules that all moves share, tried where rounding is most likely to break them.
 import random { Rng }
 import ../fixtures {
-  between, depth_of, has_eye_at, random_camera, random_screen_point, random_vector, setup_a,
-  setup_b, shows_at,
+  between, depth_of, has_eye_at, landscape_parallel, landscape_perspective, random_camera,
+  random_screen_point, random_vector, shows_at,
 }
 import ../frustum { Camera, Lens, LensChoice, MoveError, ScreenPoint, Setup, Vector }
 
 // Each move starts from where the last one left the eye, whatever run that one was part of.
 test "pans, a zoom and an orbit can follow one another" {
-  (setup, zoomed_depth, last_lens) =
-    each((setup_a(), 5.0, setup_a().lens), (setup_b(), 10.0, Lens.parallel(10.0)))
+  (setup, zoomed_depth, last_lens) = each(
+    (landscape_perspective(), 5.0, landscape_perspective().lens),
+    (landscape_parallel(), 10.0, Lens.parallel(10.0)),
+  )
   origin = Vector.zero()
   var camera = Camera(setup).pan(origin, 460.0, 270.0)
   expect has_eye_at(camera, -2.0, -1.0, 10.0)

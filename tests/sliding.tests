@@ -2,8 +2,8 @@
 import random { Rng }
 import vectors { vec3 }
 import ../fixtures {
-  between, clip_positions, depth_of, facing, random_camera, random_screen_point, random_vector,
-  setup_a, setup_b, shows_at,
+  between, clip_positions, depth_of, facing, landscape_parallel, landscape_perspective,
+  random_camera, random_screen_point, random_vector, shows_at,
 }
 import ../frustum { Camera, Setup, Vector }
 
@@ -37,7 +37,7 @@ test "a framed wall comes back whole from a zoom that's far beyond the README's 
 }
 
 test "a framed wall stays whole through a long drag" {
-  lens = each(setup_a().lens, setup_b().lens)
+  lens = each(landscape_perspective().lens, landscape_parallel().lens)
   size = each(100.0, 0.01)
   (middle, pans) = each((vec3(0.0, 0.0, 0.0), 100_000), (vec3(5e6, 0.0, 5e6), 10_000))
   corners = wall(middle, vec3(5.0, 0.0, -3.0) * size, vec3(0.0, 3.0, 0.0) * size)
