@@ -1,5 +1,5 @@
 import random
-import ./fixtures { parallel_setup, random_camera, random_vector, square_setup }
+import ./fixtures { parallel_setup, pick, random_camera, random_vector, square_setup }
 
 fn Camera.classify_cube(self, center: Vector, half: F64) -> Visibility {
   @classify(center - vec3(half, half, half), center + vec3(half, half, half))
@@ -66,7 +66,7 @@ test "no camera culls a box that touches its view in exact geometry" (seed: Int)
   direction = vec3(w * w + x * x - y * y - z * z, 2.0 * (x * y + w * z), 2.0 * (x * z - w * y))
   up = vec3(2.0 * (x * y - w * z), w * w - x * x + y * y - z * z, 2.0 * (y * z + w * x))
   right = direction.cross(up) / length
-  lean = (rng.choice([0.0, 1.0, 1e3, 1e6, 1e11]) else never) * (rng.choice([1.0, -1.0]) else never)
+  lean = pick(edit rng, [0.0, 1.0, 1e3, 1e6, 1e11]) * pick(edit rng, [1.0, -1.0])
   camera = Camera(Setup {
     ..square_setup(),
     direction,
@@ -77,12 +77,10 @@ test "no camera culls a box that touches its view in exact geometry" (seed: Int)
   })
 
   for _ in 0..20 {
-    depth = F64(rng.choice([1, 20, rng.between(1, 20)]) else never)
+    depth = F64(pick(edit rng, [1, 20, rng.between(1, 20)]))
     half = if camera.setup.lens is :parallel(_) { 10 } else { depth.to_int() else never }
-    [across, upward] = List.filled_by(
-      2,
-      _ => F64(rng.choice([-half, half, rng.between(-half, half)]) else never),
-    ) else never
+    across = F64(pick(edit rng, [-half, half, rng.between(-half, half)]))
+    upward = F64(pick(edit rng, [-half, half, rng.between(-half, half)]))
     point = direction * depth + right * across + up * upward
     expect camera.classify(point, point) != :outside
   }

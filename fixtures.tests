@@ -47,6 +47,8 @@ pub fn failure_of<T, E: Shown>(call: fn() -> T fails E) -> Text? {
   none
 }
 
+pub fn pick<T: Owned + Copy>(edit rng: Rng, choices: [T]) -> T { rng.choice(choices) else never }
+
 pub fn between(edit rng: Rng, low: F64, high: F64) -> F64 { low + (high - low) * rng.float() }
 
 pub fn random_vector(edit rng: Rng, reach: F64) -> Vector {

@@ -1,6 +1,7 @@
 import random
 import ./fixtures {
-  between, depth_of, facing, failure_of, parallel_setup, random_camera, random_vector, square_setup,
+  between, depth_of, facing, failure_of, parallel_setup, pick, random_camera, random_vector,
+  square_setup,
 }
 
 fn flat_square() -> List<Vector> {
@@ -165,9 +166,9 @@ fn spans(shares: [F64], margin: F64) -> Bool {
 test "framed points are centered, and the depths reach no farther than they must" (seed: Int) {
   var rng = random.new(seed)
   before = random_camera(edit rng)
-  margin = rng.choice([0.0, 0.05, 0.3, 0.49]) else never
-  center = random_vector(edit rng, rng.choice([0.0, 1e3, 1e6]) else never)
-  reach = rng.choice([0.1, 3.0, 100.0]) else never
+  margin = pick(edit rng, [0.0, 0.05, 0.3, 0.49])
+  center = random_vector(edit rng, pick(edit rng, [0.0, 1e3, 1e6]))
+  reach = pick(edit rng, [0.1, 3.0, 100.0])
   points = List.filled_by(rng.between(2, 12), _ => center + random_vector(edit rng, reach))
   camera = before.framing(points, margin)
   Setup { eye, lens, near, far, viewport, .. } = camera.setup
@@ -210,9 +211,9 @@ fn greatest(numbers: [F64]) -> F64 { numbers.max() else never }
 test "what lies between framed points is in view, and in front of the rays' origins" (seed: Int) {
   var rng = random.new(seed)
   before = random_camera(edit rng)
-  center = random_vector(edit rng, rng.choice([0.0, 1e3, 1e9]) else never)
-  reach = rng.choice([0.1, 3.0, 1e3, 1e9]) else never
-  thickness = rng.choice([0.0, 0.0, 1e-15, 1.0]) else never
+  center = random_vector(edit rng, pick(edit rng, [0.0, 1e3, 1e9]))
+  reach = pick(edit rng, [0.1, 3.0, 1e3, 1e9])
+  thickness = pick(edit rng, [0.0, 0.0, 1e-15, 1.0])
   points = List.filled_by(rng.between(2, 8), _ => {
     v = random_vector(edit rng, reach)
     center + (before.right * v.x + before.up * v.y + before.forward * (v.z * thickness))
@@ -220,7 +221,7 @@ test "what lies between framed points is in view, and in front of the rays' orig
 
   camera = before.framing(points)
   for _ in 0..50 {
-    [a, b, c] = List.filled_by(3, _ => rng.choice(points) else never) else never
+    [a, b, c] = List.filled_by(3, _ => pick(edit rng, points)) else never
     point = a.mix(b, rng.float()).mix(c, rng.float())
     screen = camera.project(point) else panic("a point between framed ones is out of view")
     ray = camera.ray(screen.x, screen.y)
@@ -231,7 +232,7 @@ test "what lies between framed points is in view, and in front of the rays' orig
 test "points in line with a parallel camera leave its height alone, wherever they are" (seed: Int) {
   var rng = random.new(seed)
   before = Camera(Setup { ..random_camera(edit rng).setup, lens: :parallel(3.0) })
-  start = random_vector(edit rng, rng.choice([0.0, 1e3, 1e9]) else never)
+  start = random_vector(edit rng, pick(edit rng, [0.0, 1e3, 1e9]))
   points = List.filled_by(rng.between(1, 5), i => start + before.setup.direction * F64(i))
   expect before.framing(points).setup.lens == :parallel(3.0)
 }
@@ -239,10 +240,10 @@ test "points in line with a parallel camera leave its height alone, wherever the
 test "points of any size and at any distance can be framed with no margin" (seed: Int) {
   var rng = random.new(seed)
   setup = random_camera(edit rng).setup
-  lens = rng.choice([setup.lens, Lens.perspective(1e-9), Lens.perspective(pi - 1e-9)]) else never
+  lens = pick(edit rng, [setup.lens, Lens.perspective(1e-9), Lens.perspective(pi - 1e-9)])
   sizes = [0.0, 1e-300, 1e-9, 1.0, 1e9, 1e18, 1e80]
-  center = random_vector(edit rng, rng.choice(sizes) else never)
-  reach = rng.choice(sizes) else never
+  center = random_vector(edit rng, pick(edit rng, sizes))
+  reach = pick(edit rng, sizes)
   points = List.filled_by(rng.between(1, 6), _ => center + random_vector(edit rng, reach))
   camera = Camera(Setup { ..setup, lens }).framing(points, 0.0)
   expect points.all(point => camera.project(point) is not none)

@@ -1,7 +1,7 @@
 import random
 import ./fixtures {
   bad_numbers, between, depth_of, facing, has_eye_at, is_close, landscape_parallel,
-  landscape_perspective, random_camera, random_vector, shows_at,
+  landscape_perspective, pick, random_camera, random_vector, shows_at,
 }
 
 // These fit in a ball of radius 5 about (4, 4, 0).
@@ -64,12 +64,12 @@ test "a vertex and its rounded duplicate count as coinciding, and one that's 0.0
 test "a parallel camera frames points however close, and zooms in down to one limit" (seed: Int) {
   var rng = random.new(seed)
   for _ in 0..50 {
-    near = rng.choice([0.0, 1e-3, 1.0, 3.0]) else never
+    near = pick(edit rng, [0.0, 1e-3, 1.0, 3.0])
     before = Camera(Setup { ..random_camera(edit rng).setup, lens: :parallel(20.0), near })
-    first = random_vector(edit rng, rng.choice([1e-6, 1.0, 5e6]) else never)
+    first = random_vector(edit rng, pick(edit rng, [1e-6, 1.0, 5e6]))
     limit = 2e-12 * (first.max_abs_component() + 5.0 * near)
     second = first + random_vector(edit rng, limit * 10.0.pow(between(edit rng, -5.0, 2.0)))
-    margin = rng.choice([0.0, 0.05]) else never
+    margin = pick(edit rng, [0.0, 0.05])
     (camera, pivot) = before.frame_for_orbiting([first, second], margin)
 
     // A height is no use if rounding makes the orbits fail.
@@ -158,20 +158,20 @@ test "the ball is centered, and touches the margin unless near keeps the eye bac
 test "an orbit loses no framed point, even if the margin and near are below rounding" (seed: Int) {
   var rng = random.new(seed)
   setup = random_camera(edit rng).setup
-  lens = rng.choice([setup.lens, setup.lens, Lens.perspective(1e-6), Lens.perspective(pi - 1e-9)])
-    else never
+  lens =
+    pick(edit rng, [setup.lens, setup.lens, Lens.perspective(1e-6), Lens.perspective(pi - 1e-9)])
   before = Camera(Setup { ..setup, lens, near: 1e-300 })
   (turn, tilt) = (between(edit rng, -4.0, 4.0), between(edit rng, -2.0, 2.0))
   later = before.orbit(setup.eye, turn, tilt)
   SidePlanes { left, right, top, bottom } = later.sides
-  radius = rng.choice([1e-200, 1.0, 1e80]) else never
-  center = random_vector(edit rng, radius * (rng.choice([0.0, 1.0, 1e4, 1e10]) else never))
+  radius = pick(edit rng, [1e-200, 1.0, 1e80])
+  center = random_vector(edit rng, radius * pick(edit rng, [0.0, 1.0, 1e4, 1e10]))
   var points = List<Vector>()
   for normal in [left.inward, right.inward, top.inward, bottom.inward, later.forward] {
     for way in [-radius, radius] { points.push(center + normal * (way / normal.length())) }
   }
 
-  (framed, pivot) = before.frame_for_orbiting(points, rng.choice([0.0, 1e-17, 0.05]) else never)
+  (framed, pivot) = before.frame_for_orbiting(points, pick(edit rng, [0.0, 1e-17, 0.05]))
   camera = framed.orbit(pivot, turn, tilt)
   expect points.all(point => camera.sees(point))
 }

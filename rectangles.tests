@@ -1,6 +1,6 @@
 import random { Rng }
 import ./fixtures {
-  bad_numbers, depth_of, facing, landscape_parallel, landscape_perspective, mix_vectors,
+  bad_numbers, depth_of, facing, landscape_parallel, landscape_perspective, mix_vectors, pick,
   random_camera, random_vector,
 }
 
@@ -267,11 +267,11 @@ test "rounding adds only a hair to a box with a corner at or close to the eye's 
   var rng = random.new(seed)
   for _ in 0..50 {
     direction = whole_vector(edit rng, 3.0)
-    up = rng.choice([vec3(0.0, 1.0, 0.0), whole_vector(edit rng, 2.0)]) else never
-    near = rng.choice([1.0, 0.1, 1e-5]) else never
+    up = pick(edit rng, [vec3(0.0, 1.0, 0.0), whole_vector(edit rng, 2.0)])
+    near = pick(edit rng, [1.0, 0.1, 1e-5])
     camera = Camera(Setup { ..facing(direction), up, near }) catch _ { continue }
-    depth = near * (rng.choice([0.0, 0.0, -1e-14, 1e-14, 1e-9, 1e-3, 0.01]) else never)
-    across = rng.choice([up, direction.cross(up), whole_vector(edit rng, 2.0)]) else never
+    depth = near * pick(edit rng, [0.0, 0.0, -1e-14, 1e-14, 1e-9, 1e-3, 0.01])
+    across = pick(edit rng, [up, direction.cross(up), whole_vector(edit rng, 2.0)])
     corner = direction.cross(across) + camera.forward * depth
     size = whole_vector(edit rng, 9.0)
     found = camera.screen_rectangle(corner, corner + size) else continue

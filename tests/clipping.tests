@@ -3,7 +3,7 @@ import math { tau }
 import random { Rng }
 import vectors { Vec2, vec2, vec3 }
 import ../fixtures {
-  between, clip_positions, depth_of, facing, is_close, parallel_setup, random_camera,
+  between, clip_positions, depth_of, facing, is_close, parallel_setup, pick, random_camera,
   random_screen_point, random_vector, square_setup,
 }
 import ../frustum {
@@ -148,7 +148,7 @@ test "arms that are out of view add no vertex outside a triangle when there are 
   camera = Camera(if rng.chance(0.5) { square_setup() } else { parallel_setup() })
   for _ in 0..20 {
     step = rng.below(24)
-    way = rng.choice([1, -1]) else never
+    way = pick(edit rng, [1, -1])
     path = List.filled_by(rng.between(1, 40), i => ring_point(step + way * (i + 1)))
     [a, b] = List.filled_by(2, _ => {
       vec3(F64(rng.between(-4, 4)) * 5.0, F64(rng.between(-4, 4)) * 5.0, -10.0)
@@ -182,8 +182,8 @@ fn view_corners(camera: Camera) -> List<Vector> {
 test "a band around the view is rejected, whichever of its corners the plane holds" (seed: Int) {
   var rng = random.new(seed)
   for _ in 0..20 {
-    camera = rng.choice([random_camera(edit rng), Camera(square_setup()), Camera(parallel_setup())])
-      else never
+    camera =
+      pick(edit rng, [random_camera(edit rng), Camera(square_setup()), Camera(parallel_setup())])
     var corners = view_corners(camera)
     rng.shuffle(edit corners)
     inside = List.filled_by(2, _ => camera.unproject(random_screen_point(edit rng, camera)))
@@ -232,7 +232,7 @@ test "blend is never asked to go more than halfway" (seed: Int) {
   var rng = random.new(seed), calls = 0
   while calls < 20 {
     polygon = List.filled_by(5, _ => {
-      reach = rng.choice([5.0, 1e6, 1e18, max_magnitude]) else never
+      reach = pick(edit rng, [5.0, 1e6, 1e18, max_magnitude])
       Vertex { position: random_vector(edit rng, reach), attributes: 0.0 }
     })
 
@@ -274,7 +274,7 @@ test "neighbors get identical cut points, at any scale" (seed: Int) {
   while compared < 10 {
     camera = random_camera(edit rng)
     compared += compare_neighbors(edit rng, camera, (edit source) => {
-      reach = source.choice([3.0, 10.0, 10.0, 1e6, 1e18]) else never
+      reach = pick(edit source, [3.0, 10.0, 10.0, 1e6, 1e18])
       random_vector(edit source, reach)
     })
   }
@@ -397,7 +397,7 @@ test "a backdrop that's a millionth inside the near or the far plane covers the 
 
 test "a backdrop covers the screen from as far inside as the README advises" (seed: Int) {
   var rng = random.new(seed)
-  eye = random_vector(edit rng, rng.choice([0.0, 6.0, 5e6]) else never)
+  eye = random_vector(edit rng, pick(edit rng, [0.0, 6.0, 5e6]))
   camera = Camera(Setup { ..random_camera(edit rng).setup, eye })
   for (plane, inward) in [(camera.setup.near, 1.0), (camera.setup.far, -1.0)] {
     largest = (backdrop(camera, plane) + [eye]).map(v => v.max_abs_component()).max() else never
@@ -410,7 +410,7 @@ test "vertices of any size come back on the screen and in front of the eye" (see
   camera = random_camera(edit rng)
   viewport = camera.setup.viewport
   positions = List.filled_by(rng.between(3, 6), _ => {
-    reach = rng.choice([0.0, 1e-300, 5.0, 1e9, 1e17, 1e40, max_magnitude]) else never
+    reach = pick(edit rng, [0.0, 1e-300, 5.0, 1e9, 1e17, 1e40, max_magnitude])
     random_vector(edit rng, reach)
   })
 
@@ -426,7 +426,7 @@ test "no cut's position is behind the eye, and each is still where its edge is c
   var rng = random.new(seed), cuts = 0
   while cuts < 20 {
     setup = random_camera(edit rng).setup
-    eye = random_vector(edit rng, rng.choice([0.0, 5.0, 1e6, 1e12]) else never)
+    eye = random_vector(edit rng, pick(edit rng, [0.0, 5.0, 1e6, 1e12]))
     near = if setup.lens is :parallel(_) { 0.0 } else { 1e-6 }
     camera = Camera(Setup { ..setup, eye, near })
     offsets = List.filled_by(3, _ => random_vector(edit rng, 8.0))

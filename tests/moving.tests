@@ -1,7 +1,7 @@
 // The rules that all moves share, tried where rounding is most likely to break them.
 import random { Rng }
 import ../fixtures {
-  between, depth_of, has_eye_at, landscape_parallel, landscape_perspective, random_camera,
+  between, depth_of, has_eye_at, landscape_parallel, landscape_perspective, pick, random_camera,
   random_screen_point, random_vector, shows_at,
 }
 import ../frustum { Camera, Lens, LensChoice, MoveError, ScreenPoint, Setup, Vector }
@@ -34,9 +34,9 @@ fn random_rim_point(edit rng: Rng, camera: Camera) -> ScreenPoint {
   Setup { near, far, viewport, .. } = camera.setup
   inner = random_screen_point(edit rng, camera)
   ScreenPoint {
-    x: rng.choice([viewport.x, inner.x, viewport.x + viewport.width]) else never,
-    y: rng.choice([viewport.y, inner.y, viewport.y + viewport.height]) else never,
-    depth: rng.choice([near, inner.depth, far]) else never,
+    x: pick(edit rng, [viewport.x, inner.x, viewport.x + viewport.width]),
+    y: pick(edit rng, [viewport.y, inner.y, viewport.y + viewport.height]),
+    depth: pick(edit rng, [near, inner.depth, far]),
   }
 }
 

@@ -1,10 +1,8 @@
 // The two rules of a box's rectangle, tried where rounding is most likely to break them.
 import random { Rng }
 import vectors { vec3 }
-import ../fixtures { between, random_camera, random_screen_point, random_vector }
+import ../fixtures { between, pick, random_camera, random_screen_point, random_vector }
 import ../frustum { Camera, Lens, ScreenPoint, Setup, Vector, Viewport, max_magnitude }
-
-fn pick(edit rng: Rng, choices: [F64]) -> F64 { rng.choice(choices) else never }
 
 fn power_of_ten(edit rng: Rng, low: F64, high: F64) -> F64 {
   10.0.pow(between(edit rng, low, high))

@@ -2,7 +2,7 @@
 import random { Rng }
 import vectors { vec3 }
 import ../fixtures {
-  between, clip_positions, depth_of, facing, landscape_parallel, landscape_perspective,
+  between, clip_positions, depth_of, facing, landscape_parallel, landscape_perspective, pick,
   random_camera, random_screen_point, random_vector, shows_at,
 }
 import ../frustum { Camera, Setup, Vector }
@@ -54,11 +54,11 @@ data Scene { camera: Camera, points: List<Vector> }
 fn random_scene(edit rng: Rng) -> Scene {
   setup = random_camera(edit rng).setup
   least_near = if setup.lens is :parallel(_) { 0.0 } else { 0.01 }
-  before = Camera(Setup { ..setup, near: rng.choice([setup.near, least_near]) else never })
-  center = random_vector(edit rng, rng.choice([0.0, 1e3, 5e6]) else never)
-  reach = rng.choice([0.1, 3.0, 1e3]) else never
-  thickness = rng.choice([0.0, 0.0, 1e-15, 1.0]) else never
-  points = List.filled_by(rng.choice([1, 4, 4, 8]) else never, _ => {
+  before = Camera(Setup { ..setup, near: pick(edit rng, [setup.near, least_near]) })
+  center = random_vector(edit rng, pick(edit rng, [0.0, 1e3, 5e6]))
+  reach = pick(edit rng, [0.1, 3.0, 1e3])
+  thickness = pick(edit rng, [0.0, 0.0, 1e-15, 1.0])
+  points = List.filled_by(pick(edit rng, [1, 4, 4, 8]), _ => {
     v = random_vector(edit rng, reach)
     center + (before.right * v.x + before.up * v.y + before.forward * (v.z * thickness))
   })
@@ -73,7 +73,7 @@ fn random_scene(edit rng: Rng) -> Scene {
 }
 
 fn Scene.random_point(self, edit rng: Rng) -> Vector {
-  [a, b] = List.filled_by(2, _ => rng.choice(@points) else never) else never
+  [a, b] = List.filled_by(2, _ => pick(edit rng, @points)) else never
   a.mix(b, rng.float())
 }
 
@@ -90,7 +90,7 @@ test "near and far cut nothing that's framed, in any run of pans and parallel zo
   var camera = scene.camera
   for _ in 0..10 {
     // A drag keeps hold of one point, so its rounding tends to go the same way each time.
-    grabbed = rng.choice([background, scene.random_point(edit rng)]) else never
+    grabbed = pick(edit rng, [background, scene.random_point(edit rng)])
     for _ in 0..200 {
       to = random_screen_point(edit rng, camera)
       camera = camera.pan(grabbed, to.x, to.y)
@@ -114,7 +114,7 @@ test "rounding doesn't add up over a long drag far from the origin" (seed: Int) 
   depth = depth_of(camera, middle)
   for _ in 0..1000 {
     to = random_screen_point(edit rng, camera)
-    camera = camera.pan(rng.choice(corners) else never, to.x, to.y)
+    camera = camera.pan(pick(edit rng, corners), to.x, to.y)
     expect is_uncut(camera, corners) and depth_of(camera, middle).is_near(depth, 3e-7)
   }
 }
