@@ -1,5 +1,8 @@
 import random
-import ./fixtures { parallel_setup, pick, random_camera, random_vector, square_setup }
+import ./fixtures {
+  corners_of, depth_of, half_height_at, parallel_setup, pick, random_camera, random_vector,
+  square_setup,
+}
 
 fn Camera.classify_cube(self, center: Vector, half: F64) -> Visibility {
   @classify(center - vec3(half, half, half), center + vec3(half, half, half))
@@ -112,14 +115,10 @@ test "a box's class agrees with the points in it" (seed: Int) {
 
 // How far a point is outside each of the six planes, worked out from the setup by trigonometry.
 fn distances_outside(camera: Camera, point: Vector) -> [F64; 6] {
-  Setup { eye, lens, near, far, viewport, .. } = camera.setup
+  Setup { eye, near, far, viewport, .. } = camera.setup
   (x, y) = (camera.right.dot(point - eye), camera.up.dot(point - eye))
-  depth = camera.forward.dot(point - eye)
-  top = match lens {
-    :perspective(angle) => depth * (angle / 2.0).tan()
-    :parallel(height) => height / 2.0
-  }
-
+  depth = depth_of(camera, point)
+  top = half_height_at(camera, depth)
   side = top * viewport.width / viewport.height
   [near - depth, depth - far, -side - x, x - side, y - top, -top - y]
 }
@@ -130,10 +129,7 @@ test "a turned camera culls just the boxes that are wholly outside one plane" (s
     camera = random_camera(edit rng)
     corner = random_vector(edit rng, 12.0)
     size = random_vector(edit rng, 3.0)
-    distances = List.filled_by(8, i => {
-      distances_outside(camera, corner + size * vec3(F64(i % 2), F64(i / 2 % 2), F64(i / 4)))
-    })
-
+    distances = corners_of(corner, size).map(point => distances_outside(camera, point))
     missed = List.filled_by(6, i => i).filter(plane => distances.all(each => each[plane] > 0.0))
     expect (camera.classify(corner, corner + size) == :outside) == not missed.is_empty()
 

@@ -89,6 +89,22 @@ pub fn random_screen_point(edit rng: Rng, camera: Camera) -> ScreenPoint {
   }
 }
 
+// Points on a sheet that faces the camera. Most sheets have no thickness, so that all of one is as
+// near and as far as any of it.
+pub fn random_sheet(
+  edit rng: Rng,
+  camera: Camera,
+  center: Vector,
+  reach: F64,
+  count: Size,
+) -> List<Vector> {
+  thickness = pick(edit rng, [0.0, 0.0, 1e-15, 1.0])
+  List.filled_by(count, _ => {
+    v = random_vector(edit rng, reach)
+    center + (camera.right * v.x + camera.up * v.y + camera.forward * (v.z * thickness))
+  })
+}
+
 pub fn shows_at(camera: Camera, point: Vector, x: F64, y: F64) -> Bool {
   camera.project(point) is some(screen) and screen.x.is_near(x, 1e-6) and screen.y.is_near(y, 1e-6)
 }
@@ -100,6 +116,20 @@ pub fn has_eye_at(camera: Camera, x: F64, y: F64, z: F64) -> Bool {
 
 pub fn depth_of(camera: Camera, position: Vector) -> F64 {
   camera.forward.dot(position - camera.setup.eye)
+}
+
+// Half of the view's height at a depth. It's worked out from the setup by trigonometry, so that the
+// tests' models share no arithmetic with the package.
+pub fn half_height_at(camera: Camera, depth: F64) -> F64 {
+  match camera.setup.lens {
+    :perspective(angle) => depth * (angle / 2.0).tan()
+    :parallel(height) => height / 2.0
+  }
+}
+
+// The eight corners of an axis-aligned box.
+pub fn corners_of(corner: Vector, size: Vector) -> List<Vector> {
+  List.filled_by(8, i => corner + size * vec3(F64(i % 2), F64(i / 2 % 2), F64(i / 4)))
 }
 
 pub fn is_close(a: Vector, b: Vector) -> Bool { (a - b).length() <= 1e-9 }

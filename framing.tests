@@ -1,7 +1,7 @@
 import random
 import ./fixtures {
-  between, depth_of, facing, failure_of, parallel_setup, pick, random_camera, random_vector,
-  square_setup,
+  between, depth_of, facing, failure_of, half_height_at, parallel_setup, pick, random_camera,
+  random_sheet, random_vector, square_setup,
 }
 
 fn flat_square() -> List<Vector> {
@@ -194,31 +194,20 @@ test "framed points are centered, and the depths reach no farther than they must
 // `stretch` is the margin's distance from the middle, as a share of half the view's height.
 fn gap(camera: Camera, points: [Vector], axis: Vector, stretch: F64) -> F64 {
   least(points.map(point => {
-    from_eye = point - camera.setup.eye
-    half_height = match camera.setup.lens {
-      :perspective(angle) => camera.forward.dot(from_eye) * (angle / 2.0).tan()
-      :parallel(height) => height / 2.0
-    }
-
-    half_height * stretch - axis.dot(from_eye)
+    half_height = half_height_at(camera, depth_of(camera, point))
+    half_height * stretch - axis.dot(point - camera.setup.eye)
   }))
 }
 
 fn least(numbers: [F64]) -> F64 { numbers.min() else never }
 fn greatest(numbers: [F64]) -> F64 { numbers.max() else never }
 
-// A scene with no thickness faces the camera, and so is all as near and as far as any of it.
 test "what lies between framed points is in view, and in front of the rays' origins" (seed: Int) {
   var rng = random.new(seed)
   before = random_camera(edit rng)
   center = random_vector(edit rng, pick(edit rng, [0.0, 1e3, 1e9]))
   reach = pick(edit rng, [0.1, 3.0, 1e3, 1e9])
-  thickness = pick(edit rng, [0.0, 0.0, 1e-15, 1.0])
-  points = List.filled_by(rng.between(2, 8), _ => {
-    v = random_vector(edit rng, reach)
-    center + (before.right * v.x + before.up * v.y + before.forward * (v.z * thickness))
-  })
-
+  points = random_sheet(edit rng, before, center, reach, rng.between(2, 8))
   camera = before.framing(points)
   for _ in 0..50 {
     [a, b, c] = List.filled_by(3, _ => pick(edit rng, points)) else never

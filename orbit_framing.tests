@@ -1,6 +1,6 @@
 import random
 import ./fixtures {
-  bad_numbers, between, depth_of, facing, has_eye_at, is_close, landscape_parallel,
+  bad_numbers, between, depth_of, facing, half_height_at, has_eye_at, is_close, landscape_parallel,
   landscape_perspective, pick, random_camera, random_vector, shows_at,
 }
 
@@ -118,7 +118,7 @@ test "rounding doesn't add up over 100,000 tiny orbits far from the origin" {
 }
 
 // The distance from a point to the plane of the rays through two screen positions.
-fn distance_to_rays(camera: Camera, point: Vector, a: Spot, b: Spot) -> F64 {
+fn distance_to_rays(camera: Camera, point: Vector, a: Vec2<F64>, b: Vec2<F64>) -> F64 {
   ray = camera.ray(a.x, a.y)
   normal = ray.direction.cross(camera.ray(b.x, b.y).at(10.0) - ray.origin).normalize() else never
   normal.dot(point - ray.origin).abs()
@@ -154,6 +154,20 @@ test "the ball is centered, and touches the margin unless near keeps the eye bac
   }
 }
 
+// These are at right angles to the view's four sides, and to its near and far planes.
+fn plane_normals(camera: Camera) -> [Vector; 5] {
+  Viewport { width, height, .. } = camera.setup.viewport
+  slope = half_height_at(camera, 1.0) - half_height_at(camera, 0.0)
+  (x_lean, y_lean) = (camera.forward * (slope * width / height), camera.forward * slope)
+  [
+    x_lean + camera.right,
+    x_lean - camera.right,
+    y_lean - camera.up,
+    y_lean + camera.up,
+    camera.forward,
+  ]
+}
+
 // Each scene has a point just where the ball comes closest to a plane once it's been orbited.
 test "an orbit loses no framed point, even if the margin and near are below rounding" (seed: Int) {
   var rng = random.new(seed)
@@ -163,11 +177,10 @@ test "an orbit loses no framed point, even if the margin and near are below roun
   before = Camera(Setup { ..setup, lens, near: 1e-300 })
   (turn, tilt) = (between(edit rng, -4.0, 4.0), between(edit rng, -2.0, 2.0))
   later = before.orbit(setup.eye, turn, tilt)
-  SidePlanes { left, right, top, bottom } = later.sides
   radius = pick(edit rng, [1e-200, 1.0, 1e80])
   center = random_vector(edit rng, radius * pick(edit rng, [0.0, 1.0, 1e4, 1e10]))
   var points = List<Vector>()
-  for normal in [left.inward, right.inward, top.inward, bottom.inward, later.forward] {
+  for normal in plane_normals(later) {
     for way in [-radius, radius] { points.push(center + normal * (way / normal.length())) }
   }
 

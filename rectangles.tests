@@ -1,7 +1,7 @@
 import random { Rng }
 import ./fixtures {
-  bad_numbers, depth_of, facing, landscape_parallel, landscape_perspective, mix_vectors, pick,
-  random_camera, random_vector,
+  bad_numbers, corners_of, depth_of, facing, half_height_at, landscape_parallel,
+  landscape_perspective, mix_vectors, pick, random_camera, random_vector,
 }
 
 // This compares the left, top, right and bottom to six places.
@@ -206,12 +206,8 @@ test "a cut isn't lost when it's too small a fraction of its edge for an F64" {
 
 // Where a point lands if the view has no bounds, worked out from the setup by trigonometry.
 fn landing(camera: Camera, point: Vector) -> Vec2<F64> {
-  Setup { eye, lens, viewport, .. } = camera.setup
-  height = match lens {
-    :perspective(angle) => 2.0 * depth_of(camera, point) * (angle / 2.0).tan()
-    :parallel(height) => height
-  }
-
+  Setup { eye, viewport, .. } = camera.setup
+  height = 2.0 * half_height_at(camera, depth_of(camera, point))
   middle = vec2(viewport.x + viewport.width / 2.0, viewport.y + viewport.height / 2.0)
   across = vec2(camera.right.dot(point - eye), -camera.up.dot(point - eye))
   middle + across * (viewport.height / height)
@@ -225,10 +221,6 @@ fn plain_sides(camera: Camera, points: [Vector]) -> [F64; 4]? {
   (left, right) = (max(try xs.min(), x), min(try xs.max(), x + width))
   (top, bottom) = (max(try ys.min(), y), min(try ys.max(), y + height))
   if left <= right and top <= bottom { [left, top, right, bottom] } else { none }
-}
-
-fn corners_of(corner: Vector, size: Vector) -> List<Vector> {
-  List.filled_by(8, i => corner + size * vec3(F64(i % 2), F64(i / 2 % 2), F64(i / 4)))
 }
 
 // This cuts the line from each corner in front to each that isn't, be it an edge or not.

@@ -3,7 +3,7 @@ import random { Rng }
 import vectors { vec3 }
 import ../fixtures {
   between, clip_positions, depth_of, facing, landscape_parallel, landscape_perspective, pick,
-  random_camera, random_screen_point, random_vector, shows_at,
+  random_camera, random_screen_point, random_sheet, random_vector, shows_at,
 }
 import ../frustum { Camera, Setup, Vector }
 
@@ -57,12 +57,7 @@ fn random_scene(edit rng: Rng) -> Scene {
   before = Camera(Setup { ..setup, near: pick(edit rng, [setup.near, least_near]) })
   center = random_vector(edit rng, pick(edit rng, [0.0, 1e3, 5e6]))
   reach = pick(edit rng, [0.1, 3.0, 1e3])
-  thickness = pick(edit rng, [0.0, 0.0, 1e-15, 1.0])
-  points = List.filled_by(pick(edit rng, [1, 4, 4, 8]), _ => {
-    v = random_vector(edit rng, reach)
-    center + (before.right * v.x + before.up * v.y + before.forward * (v.z * thickness))
-  })
-
+  points = random_sheet(edit rng, before, center, reach, pick(edit rng, [1, 4, 4, 8]))
   camera = if rng.chance(0.7) {
     before.framing(points)
   } else {
