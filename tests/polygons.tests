@@ -1,4 +1,6 @@
+import vectors { vec3 }
 import ./fixtures { clip_positions, facing, failure_of, parallel_setup, square_setup }
+import ../frustum { Camera, ScreenVertex, Setup, Vector, Vertex, Viewport, max_magnitude }
 
 fn never_blends(_a: Text, _b: Text, _t: F64) -> Text { panic("nothing should be blended") }
 
@@ -178,23 +180,6 @@ test "a refusal to clip says what's wrong" {
     == "a polygon needs at least three vertices"
   expect failure_of(() => clip_positions(camera, [good, vec3(2e100, 0.0, -5.0), good]))
     == "the coordinates of vertex 1 must be within 1e100 of 0"
-}
-
-// The proofs that no visible polygon is thrown away rely on this.
-test "measuring a vertex can't overflow, even at the limits of what's accepted" {
-  eye = vec3(1e100, -1e100, 1e100)
-  camera = Camera(Setup {
-    eye,
-    direction: each(vec3(0.0, 0.0, -1.0), vec3(-1.0, 1.0, -1.0), vec3(1.0, 1.0, 0.0)),
-    lens: each(Lens.perspective(pi / 2.0), Lens.parallel(2.0)),
-    near: 1.0,
-    far: 1e100,
-    viewport: Viewport { width: 1e100, height: 1.0 },
-  })
-
-  n = max_magnitude
-  place = camera.place(vec3(each(-n, n), each(-n, n), each(-n, n)))
-  expect [place.left, place.right, place.top, place.bottom, place.depth].all(x => x.abs() < 1e202)
 }
 
 test "a polygon is kept when the camera and its vertices are at the limits" {

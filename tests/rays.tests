@@ -1,5 +1,7 @@
 import random
+import vectors { vec3 }
 import ./fixtures { between, is_close, parallel_setup, random_camera, random_vector, square_setup }
+import ../frustum { BadScreenPoint, Camera, Ray, ScreenPoint, Setup }
 
 test "the middle of the screen looks straight ahead, from the near plane to the far one" {
   ahead = vec3(0.0, 0.0, -1.0)

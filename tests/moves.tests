@@ -1,8 +1,11 @@
+import math { pi }
 import random { Rng }
+import vectors { vec3 }
 import ./fixtures {
   bad_numbers, between, depth_of, failure_of, has_eye_at, is_close, landscape_parallel,
   landscape_perspective, random_camera, random_screen_point, shows_at,
 }
+import ../frustum { Camera, LensChoice, MoveError, ScreenPoint, Setup, Vector }
 
 test "panning slides the eye until the point is under the pointer" {
   camera = Camera(each(landscape_perspective(), landscape_parallel()))

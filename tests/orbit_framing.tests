@@ -1,8 +1,11 @@
+import math { pi }
 import random
+import vectors { Vec2, vec2, vec3 }
 import ./fixtures {
   bad_numbers, between, depth_of, facing, half_height_at, has_eye_at, is_close, landscape_parallel,
   landscape_perspective, pick, random_camera, random_vector, shows_at,
 }
+import ../frustum { Camera, Lens, Setup, Vector, Viewport }
 
 // These fit in a ball of radius 5 about (4, 4, 0).
 fn three_points() -> List<Vector> {

@@ -2,7 +2,7 @@
 import math { tau }
 import random { Rng }
 import vectors { Vec2, vec2, vec3 }
-import ../fixtures {
+import ./fixtures {
   between, clip_positions, depth_of, facing, is_close, parallel_setup, pick, random_camera,
   random_screen_point, random_vector, square_setup,
 }

@@ -1,7 +1,7 @@
 // Near and far keep clear of what's been framed, while the eye slides across the view.
 import random { Rng }
 import vectors { vec3 }
-import ../fixtures {
+import ./fixtures {
   between, clip_positions, depth_of, facing, landscape_parallel, landscape_perspective, pick,
   random_camera, random_screen_point, random_sheet, random_vector, shows_at,
 }

@@ -1,7 +1,7 @@
 // Cameras and points that the tests share.
 import random { Rng }
 import vectors { vec3 }
-import ./frustum { Camera, Lens, ScreenPoint, ScreenVertex, Setup, Vector, Vertex, Viewport }
+import ../frustum { Camera, Lens, ScreenPoint, ScreenVertex, Setup, Vector, Vertex, Viewport }
 
 // It looks down -z from the origin, and at a depth of d it sees from -d to d in both x and y.
 pub fn square_setup() -> Setup {

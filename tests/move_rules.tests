@@ -1,6 +1,6 @@
 // The rules that all moves share, tried where rounding is most likely to break them.
 import random { Rng }
-import ../fixtures {
+import ./fixtures {
   between, depth_of, has_eye_at, landscape_parallel, landscape_perspective, pick, random_camera,
   random_screen_point, random_vector, shows_at,
 }

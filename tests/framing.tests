@@ -1,8 +1,11 @@
+import math { pi }
 import random
+import vectors { vec3 }
 import ./fixtures {
   between, depth_of, facing, failure_of, half_height_at, parallel_setup, pick, random_camera,
   random_sheet, random_vector, square_setup,
 }
+import ../frustum { Camera, Lens, Setup, Vector, Viewport }
 
 fn flat_square() -> List<Vector> {
   [vec3(10.0, 20.0, 7.0), vec3(18.0, 20.0, 7.0), vec3(18.0, 28.0, 7.0), vec3(10.0, 28.0, 7.0)]

@@ -1,8 +1,10 @@
 import random
+import vectors { vec3 }
 import ./fixtures {
   corners_of, depth_of, half_height_at, parallel_setup, pick, random_camera, random_vector,
   square_setup,
 }
+import ../frustum { Camera, Setup, Vector, Visibility }
 
 fn Camera.classify_cube(self, center: Vector, half: F64) -> Visibility {
   @classify(center - vec3(half, half, half), center + vec3(half, half, half))

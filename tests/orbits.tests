@@ -1,9 +1,12 @@
+import math { pi }
 import random
+import vectors { vec3 }
 import extra/space { Quat }
 import ./fixtures {
   bad_numbers, between, depth_of, has_eye_at, is_close, landscape_parallel, landscape_perspective,
   random_camera, random_screen_point, random_vector, shows_at,
 }
+import ../frustum { Camera, Setup, Vector }
 
 test "a turn is counterclockwise from above, and a positive tilt looks down" {
   camera = Camera(each(landscape_perspective(), landscape_parallel()))

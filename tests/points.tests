@@ -1,6 +1,8 @@
 import random
+import vectors { vec3 }
 import extra/space { Mat4 }
 import ./fixtures { parallel_setup, random_camera, random_vector, square_setup }
+import ../frustum { Camera, ScreenPoint, Setup, Vector, Viewport }
 
 test "with perspective, farther things are nearer the middle" {
   camera = Camera(square_setup())

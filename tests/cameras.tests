@@ -1,5 +1,8 @@
+import math { pi }
 import random
+import vectors { vec3 }
 import ./fixtures { is_close, parallel_setup, random_camera, square_setup }
+import ../frustum { Camera, Lens, ScreenPoint, Setup, Viewport }
 
 test "a camera that looks down -z has x to its right and y above it" {
   camera = Camera(square_setup())
