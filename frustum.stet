@@ -7,27 +7,27 @@ pub module
 
 must only panic explicitly
 
-part volume
-part points
-part rays
-part boxes
-part box_proofs
-part culling_proofs
-part rectangles
-part rectangle_proofs
-part cuts
-part polygons
-part spurs
-part winding
-part edge_proofs
-part vertex_proofs
-part coverage_proofs
-part spur_proofs
-part framing
-part moves
-part orbits
-part orbit_framing
-part move_proofs
+part src/volume
+part src/points
+part src/rays
+part src/boxes
+part proofs/box_proofs
+part proofs/culling_proofs
+part src/rectangles
+part proofs/rectangle_proofs
+part src/cuts
+part src/polygons
+part src/spurs
+part src/winding
+part proofs/edge_proofs
+part proofs/vertex_proofs
+part proofs/coverage_proofs
+part proofs/spur_proofs
+part src/framing
+part src/moves
+part src/orbits
+part src/orbit_framing
+part proofs/move_proofs
 
 import math { pi }
 import vectors { Axis, Vec2, Vec3, vec2, vec3 }

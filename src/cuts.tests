@@ -1,4 +1,4 @@
-import ./tests/fixtures { square_setup }
+import ../tests/fixtures { square_setup }
 
 test "an edge is cut where it meets the plane, measured from its nearer end" {
   camera = Camera(square_setup())
