@@ -7,6 +7,9 @@ pub module
 
 must only panic explicitly
 
+part src/vector_math
+part src/ranges
+part src/viewport
 part src/volume
 part src/points
 part src/rays
@@ -41,9 +44,6 @@ pub const max_magnitude = 1e100
 // A perspective lens has a vertical field of view, in radians. A parallel lens has the height of
 // what it shows, in world units. The width follows from the viewport, so pixels are square.
 pub type Lens = perspective(F64) | parallel(F64)
-
-// The rectangle of the screen that the picture fills. Its top left corner is at x and y.
-pub data Viewport { x: F64 = 0.0, y: F64 = 0.0, width: F64, height: F64 }
 
 pub data Setup {
   eye: Vector,
@@ -141,9 +141,6 @@ fn has_valid_depths(setup: Setup) -> Bool {
     and (setup.near > 0.0 or setup.lens is :parallel(_))
 }
 
-// Scaling first keeps the squares of a very long or short vector from overflowing or vanishing.
-fn unit(v: Vector) -> Vector? { (v / v.max_abs_component()).normalize() }
-
 // If up is within this angle of the direction, rounding would decide which way the picture is
 // turned.
 const least_up_angle = 1e-12
@@ -159,27 +156,6 @@ fn sideways(direction: Vector, up: Vector) -> Vector? {
   if sine >= least_up_angle { across } else { none }
 }
 
-// Brings the largest coordinate near 1 by a power of two, which loses no digits.
-fn rescaled(v: Vector) -> Vector {
-  (_, exponent) = v.max_abs_component().frexp()
-  v.map(x => x.ldexp(-exponent))
-}
-
-// Unlike `a.cross(b)`, this keeps its digits when a and b are almost in line.
-fn accurate_cross(a: Vector, b: Vector) -> Vector {
-  vec3(
-    determinant(a.y, a.z, b.y, b.z),
-    determinant(a.z, a.x, b.z, b.x),
-    determinant(a.x, a.y, b.x, b.y),
-  )
-}
-
-// `a * d - b * c`, with the rounding of `b * c` put back (Kahan's method).
-fn determinant(a: F64, b: F64, c: F64, d: F64) -> F64 {
-  product = b * c
-  a.mul_add(d, -product) - b.mul_add(c, -product)
-}
-
 fn Lens.half_height(self) -> Spread? {
   match self {
     :perspective(angle) if 0.0 < angle < pi => Spread.checked(0.0, tan_of_half(angle))
@@ -192,10 +168,4 @@ fn Lens.half_height(self) -> Spread? {
 // view. The first form gives exactly 1, but loses precision as the angle nears pi.
 fn tan_of_half(angle: F64) -> F64 {
   if angle <= pi / 2.0 { angle.sin() / (1.0 + angle.cos()) } else { (angle / 2.0).tan() }
-}
-
-fn Viewport.half_width(self, half_height: Spread) -> Spread? {
-  if not [@x, @y, @width, @height].all(n => n.abs() <= max_magnitude) { return none }
-  if @width <= 0.0 or @height <= 0.0 { return none }
-  Spread.checked(half_height.at_eye * @width / @height, half_height.per_depth * @width / @height)
 }

@@ -9,11 +9,6 @@ pub spec fn is_in_box(point: Vector, corner: Vector, opposite: Vector) -> Bool {
 
 spec fn is_between(x: F64, a: F64, b: F64) -> Bool { a <= x <= b or b <= x <= a }
 
-// An overflow can make any of the three a NaN, but x is a number if both ends are finite.
-spec fn Range.holds(self, x: F64) -> Bool {
-  not x < @low and not x > @high and (if @low.is_finite() and @high.is_finite() { x.is_finite() })
-}
-
 spec fn Extent.holds(self, place: Place) -> Bool {
   @left.holds(place.left)
     and @right.holds(place.right)

@@ -1,20 +1,6 @@
 // The terms that the claims about a box's rectangle are stated in, and why they hold.
 part of frustum
 
-spec fn Viewport.is_valid(self) -> Bool {
-  @x.abs() <= max_magnitude
-    and @y.abs() <= max_magnitude
-    and 0.0 < @width <= max_magnitude
-    and 0.0 < @height <= max_magnitude
-}
-
-spec fn Viewport.surrounds(self, rectangle: ScreenRectangle) -> Bool {
-  @x <= rectangle.left <= @x + @width
-    and @x <= rectangle.right <= @x + @width
-    and @y <= rectangle.top <= @y + @height
-    and @y <= rectangle.bottom <= @y + @height
-}
-
 spec fn Camera.has_box_behind(self, a: Vector, b: Vector) -> Bool {
   every point: Vector {
     if is_corner(point, a, b) { @forward.dot(point - @setup.eye) < 0.0 }

@@ -48,8 +48,6 @@ pub fn Camera.classify(self, corner: Vector, opposite: Vector) -> Visibility {
   if @excludes(extent, reach) { :outside } else if @encloses(extent) { :inside } else { :partial }
 }
 
-data Range { low: F64, high: F64 }
-
 // The places that a box takes up.
 data Extent { left: Range, right: Range, top: Range, bottom: Range, depth: Range }
 
@@ -74,15 +72,6 @@ fn Camera.encloses(self, extent: Extent) -> Bool {
     and extent.right.is_clear()
     and extent.top.is_clear()
     and extent.bottom.is_clear()
-}
-
-// A range that has overflowed can't be trusted.
-fn Range.is_clear(self) -> Bool {
-  claim every x: F64 {
-    if result and @holds(x) { x >= 0.0 }
-  }
-
-  0.0 <= @low <= @high and @high.is_finite()
 }
 
 // `reach` is the largest coordinate of the box, relative to the eye.
@@ -111,21 +100,6 @@ fn is_well_below(x: F64, limit: F64, scale: F64) -> Bool {
   claim if result { x < limit and scale.is_finite() }
 
   limit - x > 32.0 * F64.epsilon() * scale.abs()
-}
-
-fn Range.plus(self, other: Range) -> Range {
-  Range { low: @low + other.low, high: @high + other.high }
-}
-
-fn product_range(factor: F64, a: F64, b: F64) -> Range {
-  Range { low: min(factor * a, factor * b), high: max(factor * a, factor * b) }
-}
-
-// The range of `axis.dot(point)` over the box from a to b.
-fn dot_range(axis: Vector, a: Vector, b: Vector) -> Range {
-  product_range(axis.x, a.x, b.x)
-    .plus(product_range(axis.y, a.y, b.y))
-    .plus(product_range(axis.z, a.z, b.z))
 }
 
 fn Plane.clearance_range(self, a: Vector, b: Vector) -> Range {

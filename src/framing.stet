@@ -128,15 +128,6 @@ fn Camera.room_to_slide(self, size: F64, position: Vector) -> F64 {
   min(1e-8 * (size + position.max_abs_component()), most)
 }
 
-// Widens the range to reach x, which counts as `leeway` closer in from either side.
-fn Range.cover(edit self, x: F64, leeway: F64) {
-  @low = min(@low, x + leeway)
-  @high = max(@high, x - leeway)
-}
-
-fn Range.middle(self) -> F64 { (@low + @high) / 2.0 }
-fn Range.half_size(self) -> F64 { (@high - @low) / 2.0 }
-
 // Moving a parallel camera doesn't change how large things look, so its lens has to.
 fn Camera.lens_for(self, xs: Range, ys: Range, fill: F64, rounding_error: F64) -> Lens {
   :parallel(height) = @setup.lens else return @setup.lens

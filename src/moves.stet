@@ -152,11 +152,6 @@ fn Camera.move_about(self, point: Vector, bearing: Bearing, lens: Lens) -> Camer
   finish_move(setup, point, @spot_of(point), depth)
 }
 
-// A position in the viewport.
-type Spot = Vec2<F64>
-
-fn Viewport.has(self, x: F64, y: F64) -> Bool { @x <= x <= @x + @width and @y <= y <= @y + @height }
-
 // Unlike `project`, this ignores near and far, since a move can bring a point between them.
 fn Camera.spot_of(self, point: Vector) -> Spot? {
   Place { left, right, top, bottom, .. } = @place(point)

@@ -27,8 +27,6 @@ pub fn Camera.frame_for_orbiting(
   (camera, ball.center)
 }
 
-fn Viewport.middle(self) -> Spot { vec2(@x + @width / 2.0, @y + @height / 2.0) }
-
 data Ball { center: Vector, radius: F64 }
 
 fn Ball.around(points: [Vector]) -> Ball {

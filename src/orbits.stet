@@ -52,10 +52,3 @@ fn Camera.room_to_tilt(self, toward: Vector) -> F64 {
   angle = @forward.cross(toward).length().atan2(@forward.dot(toward))
   max(angle - least_pole_angle, 0.0)
 }
-
-// Turns v counterclockwise about a unit vector. Plain `sin` and `cos` give NaN beyond about 1e16.
-fn turned(v: Vector, axis: Vector, angle: F64) -> Vector {
-  along = axis * axis.dot(v)
-  across = v - along
-  along + (across * angle.cos_full_range() + axis.cross(across) * angle.sin_full_range())
-}

@@ -56,7 +56,7 @@ pub fn Camera.screen_rectangle(self, corner: Vector, opposite: Vector) -> Screen
     visible_point_leaves_room(self, point, corner, opposite)
   }
 
-  @setup.viewport.within(gaps)
+  gaps.rectangle_in(@setup.viewport)
 }
 
 // Whether a corner at this depth counts toward a rectangle.
@@ -179,18 +179,18 @@ fn least_gap(before: Range, after: Range) -> F64 {
   (share(before.low, after.high) - 4.0 * F64.epsilon()).max_ignoring_nan(0.0)
 }
 
-fn Viewport.within(self, gaps: Gaps) -> ScreenRectangle? {
-  claim if @is_valid() and result is some(rectangle) { @surrounds(rectangle) }
-  claim (result is not none) == gaps.leave_room()
+// What the gaps leave of the viewport, or none if they leave nothing.
+fn Gaps.rectangle_in(self, viewport: Viewport) -> ScreenRectangle? {
+  claim if viewport.is_valid() and result is some(rectangle) { viewport.surrounds(rectangle) }
+  claim (result is not none) == @leave_room()
 
-  if not [gaps.left, gaps.right, gaps.top, gaps.bottom].all(gap => 0.0 <= gap <= 1.0) {
-    return none
-  }
+  if not [@left, @right, @top, @bottom].all(gap => 0.0 <= gap <= 1.0) { return none }
 
+  Viewport { x, y, width, height } = viewport
   ScreenRectangle {
-    left: @x + @width * gaps.left,
-    top: @y + @height * gaps.top,
-    right: @x + @width * (1.0 - gaps.right),
-    bottom: @y + @height * (1.0 - gaps.bottom),
+    left: x + width * @left,
+    top: y + height * @top,
+    right: x + width * (1.0 - @right),
+    bottom: y + height * (1.0 - @bottom),
   }
 }

@@ -1,0 +1,35 @@
+// The viewport, and positions in it.
+part of frustum
+
+// The rectangle of the screen that the picture fills. Its top left corner is at x and y.
+pub data Viewport { x: F64 = 0.0, y: F64 = 0.0, width: F64, height: F64 }
+
+// Every camera's viewport is valid, since `half_width` refuses any other.
+spec fn Viewport.is_valid(self) -> Bool {
+  @x.abs() <= max_magnitude
+    and @y.abs() <= max_magnitude
+    and 0.0 < @width <= max_magnitude
+    and 0.0 < @height <= max_magnitude
+}
+
+// Returns the view's half width, which keeps pixels square. It's none for a viewport that's
+// refused.
+fn Viewport.half_width(self, half_height: Spread) -> Spread? {
+  if not [@x, @y, @width, @height].all(n => n.abs() <= max_magnitude) { return none }
+  if @width <= 0.0 or @height <= 0.0 { return none }
+  Spread.checked(half_height.at_eye * @width / @height, half_height.per_depth * @width / @height)
+}
+
+// A position in the viewport.
+type Spot = Vec2<F64>
+
+fn Viewport.has(self, x: F64, y: F64) -> Bool { @x <= x <= @x + @width and @y <= y <= @y + @height }
+
+fn Viewport.middle(self) -> Spot { vec2(@x + @width / 2.0, @y + @height / 2.0) }
+
+spec fn Viewport.surrounds(self, rectangle: ScreenRectangle) -> Bool {
+  @x <= rectangle.left <= @x + @width
+    and @x <= rectangle.right <= @x + @width
+    and @y <= rectangle.top <= @y + @height
+    and @y <= rectangle.bottom <= @y + @height
+}
