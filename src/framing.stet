@@ -1,4 +1,15 @@
 // Positioning a camera so that it shows a set of points.
+//
+// The exact answer puts points right on the planes, where rounding can push them out. Framing
+// allows for three sources of that, in this order:
+//
+// 1. Measuring a depth. If near or far went right through a surface that faces the camera, patches
+//    of it would vanish, even with all of its corners in view. `tightest_fit` keeps both planes
+//    clear by `depth_error`.
+// 2. Later pans and zooms, which round the eye by far more. `stepped_back` adds `room_to_slide` for
+//    those. That's capped so that it doesn't shrink the picture, and so can't replace the first.
+// 3. Placing the eye and the four sides, which the first two do nothing for. That only matters if
+//    the margin is too small to cover it, so `loosened` adds `slack` just when a point is lost.
 part of frustum
 
 // `bad_point` holds the point's index.
@@ -47,9 +58,11 @@ pub fn Camera.framing(self, points: [Vector], margin: F64 = default_margin) -> C
 
   check_framable(points, margin)
 
-  // The tightest fit puts points right on the planes, where rounding can push them out. So it's
-  // loosened, by little more than it takes.
-  fit = @fit(points, 1.0 - 2.0 * margin)
+  fill = 1.0 - 2.0 * margin
+  bounds = @bounds_of(points, fill)
+  fit = @stepped_back(@tightest_fit(bounds, fill), bounds.anchor)
+
+  // The slack doubles, so that it ends up little more than it takes to see every point.
   var slack = 0.0
   for _ in 0..max_attempts {
     camera = Camera(@loosened(fit, slack)) catch _ { fail :cannot_fit }
@@ -69,53 +82,101 @@ fn check_framable(points: [Vector], margin: F64) fails FramingError {
 // By the last of these, the slack has grown from one rounding error to more than the whole scene.
 const max_attempts = 64
 
-// The tightest view of some points. `depth` is just beyond the farthest one.
-data Fit { eye: Vector, lens: Lens, depth: F64, rounding_error: F64 }
-
-const at_anchor = Range { low: 0.0, high: 0.0 }
+// Where some points lie along the camera's axes. They're measured from one of them, the anchor,
+// which keeps a small scene's precision far from the world's origin.
+data Bounds {
+  anchor: Vector,
+  // Each of the six planes slides in until it touches a point, or a side until its margin does.
+  // These say where they then cross the anchor's axes.
+  xs: Range,
+  ys: Range,
+  depths: Range,
+  // The largest coordinate of any point, relative to the anchor.
+  scale: F64,
+}
 
 // `fill` is the share of the viewport that the points may take up.
-fn Camera.fit(self, points: [Vector], fill: F64) -> Fit {
+fn Camera.bounds_of(self, points: [Vector], fill: F64) -> Bounds {
   proved require points.size > 0
 
-  // Measuring from one of the points keeps a small scene's precision far from the world's origin.
   anchor = points[0]
-  x_slope = @half_width.per_depth * fill
-  y_slope = @half_height.per_depth * fill
-
-  // Each plane slides in until it touches a point. These say where they then cross the anchor's
-  // axes.
-  var xs = at_anchor, ys = at_anchor, depths = at_anchor, reach = 0.0
+  slopes = @slopes(fill)
+  at_anchor = Range { low: 0.0, high: 0.0 }
+  var xs = at_anchor, ys = at_anchor, depths = at_anchor, scale = 0.0
   for point in points {
     offset = point - anchor
     depth = @forward.dot(offset)
-    xs.cover(@right.dot(offset), depth * x_slope)
-    ys.cover(@up.dot(offset), depth * y_slope)
+    xs.cover(@right.dot(offset), depth * slopes.x)
+    ys.cover(@up.dot(offset), depth * slopes.y)
     depths.cover(depth, 0.0)
-    reach = max(reach, offset.max_abs_component())
+    scale = max(scale, offset.max_abs_component())
   }
 
-  // Opposite sides of a perspective view meet at the eye.
-  var setback = @setup.near - depths.low
-  if @setup.lens is :perspective(_) {
-    setback = max(setback, max(xs.half_size() / x_slope, ys.half_size() / y_slope))
-  }
+  Bounds { anchor, xs, ys, depths, scale }
+}
 
-  // If the near or the far plane went right through a surface that faces the camera, rounding would
-  // hide patches of it. So they keep clear by more than a depth's rounding error.
-  room = 16.0 * F64.epsilon() * (anchor.max_abs_component() + reach + setback)
-  setback = max(setback, @setup.near - depths.low + room)
+// How fast the part of the view that's within the margins widens with depth, across and upward.
+fn Camera.slopes(self, fill: F64) -> Vec2<F64> {
+  vec2(@half_width.per_depth * fill, @half_height.per_depth * fill)
+}
+
+// A view of some points.
+data Fit {
+  eye: Vector,
+  lens: Lens,
+  // The depth of the nearest point, and the least that far can be.
+  nearest: F64,
+  far: F64,
+  // About how far rounding may have put the eye or a side from where it belongs.
+  rounding_error: F64,
+}
+
+fn Camera.tightest_fit(self, bounds: Bounds, fill: F64) -> Fit {
+  Bounds { anchor, xs, ys, depths, scale } = bounds
+  exact_setback = @exact_setback(bounds, fill)
+  depth_error = 16.0 * F64.epsilon() * (anchor.max_abs_component() + scale + exact_setback)
+  setback = max(exact_setback, @setup.near - depths.low + depth_error)
 
   eye = anchor + (@right * xs.middle() + @up * ys.middle() - @forward * setback)
-  depth = setback + depths.high + room
-  rounding_error =
-    F64.epsilon() * (eye.max_abs_component() + depth + xs.half_size() + ys.half_size())
+  far = setback + depths.high + depth_error
+  rounding_error = F64.epsilon() * (eye.max_abs_component() + far + xs.half_size() + ys.half_size())
   lens = @lens_for(xs, ys, fill, rounding_error)
+  Fit { eye, lens, nearest: setback + depths.low, far, rounding_error }
+}
 
-  nearest = setback + depths.low
-  spare = @room_to_slide(if lens is :parallel(height) { height } else { nearest }, anchor)
-  step_back = max(@setup.near + spare - nearest, 0.0)
-  Fit { eye: eye - @forward * step_back, lens, depth: depth + step_back + spare, rounding_error }
+// How far behind the anchor the eye would have to be, if nothing were rounded.
+fn Camera.exact_setback(self, bounds: Bounds, fill: F64) -> F64 {
+  for_near = @setup.near - bounds.depths.low
+  if @setup.lens is :parallel(_) { return for_near }
+
+  // Opposite sides of a perspective view meet at the eye.
+  slopes = @slopes(fill)
+  max(for_near, max(bounds.xs.half_size() / slopes.x, bounds.ys.half_size() / slopes.y))
+}
+
+// Moving a parallel camera doesn't change how large things look, so its lens has to.
+fn Camera.lens_for(self, xs: Range, ys: Range, fill: F64, rounding_error: F64) -> Lens {
+  :parallel(height) = @setup.lens else return @setup.lens
+
+  viewport = @setup.viewport
+  needed = 2.0 * max(ys.half_size(), xs.half_size() * viewport.height / viewport.width) / fill
+
+  // Points that are all in line with the camera have no size to zoom in on.
+  are_in_line = max(xs.half_size(), ys.half_size()) <= 8.0 * rounding_error
+  :parallel(if are_in_line { max(height, needed) } else { needed })
+}
+
+// Makes room to slide at near and at far. How much depends on the size of the view, so this has to
+// wait until the eye and the lens are chosen.
+fn Camera.stepped_back(self, fit: Fit, anchor: Vector) -> Fit {
+  room = @room_to_slide(if fit.lens is :parallel(height) { height } else { fit.nearest }, anchor)
+  step = max(@setup.near + room - fit.nearest, 0.0)
+  Fit {
+    ..fit,
+    eye: fit.eye - @forward * step,
+    nearest: fit.nearest + step,
+    far: fit.far + step + room,
+  }
 }
 
 // How far near and far keep from a scene at this position, so that a pan's or a zoom's rounding
@@ -128,23 +189,12 @@ fn Camera.room_to_slide(self, size: F64, position: Vector) -> F64 {
   min(1e-8 * (size + position.max_abs_component()), most)
 }
 
-// Moving a parallel camera doesn't change how large things look, so its lens has to.
-fn Camera.lens_for(self, xs: Range, ys: Range, fill: F64, rounding_error: F64) -> Lens {
-  :parallel(height) = @setup.lens else return @setup.lens
-
-  viewport = @setup.viewport
-  needed = 2.0 * max(ys.half_size(), xs.half_size() * viewport.height / viewport.width) / fill
-
-  // Points that are all in line with the camera have no size to zoom in on.
-  is_one_spot = max(xs.half_size(), ys.half_size()) <= 8.0 * rounding_error
-  :parallel(if is_one_spot { max(height, needed) } else { needed })
-}
-
+// Moves all six planes outward. Stepping back does that for a perspective camera's sides.
 fn Camera.loosened(self, fit: Fit, slack: F64) -> Setup {
   Setup {
     ..@setup,
     eye: fit.eye - @forward * slack,
     lens: if fit.lens is :parallel(height) { :parallel(height + slack) } else { fit.lens },
-    far: max(@setup.far, fit.depth + 2.0 * slack),
+    far: max(@setup.far, fit.far + 2.0 * slack),
   }
 }
