@@ -51,26 +51,29 @@ fn Ball.around(points: [Vector]) -> Ball {
   Ball { center, radius: size * farthest.sqrt() }
 }
 
-// Rounding makes a ball reach a little farther, as an orbiting camera measures it. The eye's
-// rounding grows with the ball's coordinates, and that of the axes and planes with its depth.
-fn Ball.reach(self) -> F64 {
+// Rounding makes a ball a little larger, as an orbiting camera measures it. The eye's rounding
+// grows with the ball's coordinates, and is covered here.
+fn Ball.padded_radius(self) -> F64 {
   @radius + 2.0 * F64.epsilon() * @center.max_abs_component() + F64.smallest_normal()
 }
 
-const reach_per_depth = 32.0 * F64.epsilon()
+// The rounding of the axes and planes grows with the ball's depth instead.
+const padding_per_depth = 32.0 * F64.epsilon()
 
-// The closest that the center can be, with all of the ball's reach past near.
-fn Ball.least_depth(self, near: F64) -> F64 { (near + @reach()) / (1.0 - reach_per_depth) }
+// The closest that the center can be, with all of the padded ball past near.
+fn Ball.depth_to_clear(self, near: F64) -> F64 {
+  (near + @padded_radius()) / (1.0 - padding_per_depth)
+}
 
 // Whether a ball is too small for a parallel camera to zoom in on. Rounding shifts the pivot by up
 // to 2e-16 of this scale, one way in one orbit and the other way in the next. In a view that fit
 // a smaller ball, that could be more than `max_drift`.
-fn Ball.is_one_spot(self, near: F64) -> Bool {
+fn Ball.counts_as_point(self, near: F64) -> Bool {
   @radius <= 2e-12 * (@center.max_abs_component() + 5.0 * near)
 }
 
 // Returns the depth for the ball's center, and the lens. `fill` is the share of the viewport that
-// the ball may take up. Its reach has to be in view too, which only matters if the margin or near
+// the ball may take up. Its padding has to be in view too, which only matters if the margin or near
 // is too small to cover that. There's no answer for a view that's narrower than its own rounding.
 fn Camera.fit_ball(self, ball: Ball, fill: F64) -> (F64, Lens)? {
   Setup { lens, near, .. } = @setup
@@ -78,26 +81,41 @@ fn Camera.fit_ball(self, ball: Ball, fill: F64) -> (F64, Lens)? {
   if ball.radius == 0.0 { return (2.0 * near, lens) }
 
   slope = min(@half_width.per_depth, @half_height.per_depth)
-  room_per_depth = sine_of(slope) - reach_per_depth
+  room_per_depth = sine_of(slope) - padding_per_depth
   if room_per_depth <= 0.0 { return none }
 
   exact_depth = max(ball.radius / sine_of(slope * fill), ball.radius + 2.0 * near)
-  (max(exact_depth, max(ball.reach() / room_per_depth, ball.least_depth(near))), lens)
+  (max(exact_depth, max(ball.padded_radius() / room_per_depth, ball.depth_to_clear(near))), lens)
 }
 
 fn Camera.fit_ball_in_parallel(self, ball: Ball, fill: F64, height: F64) -> (F64, Lens) {
-  Setup { near, viewport, .. } = @setup
-  kept_height = if ball.is_one_spot(near) { height } else { 0.0 }
+  near = @setup.near
 
-  // With a near of 0, twice the sum would put a spot right on the near plane.
-  sum = near + ball.radius
-  exact_depth = max(2.0 * sum, sum + @room_to_slide(kept_height, ball.center))
-  if ball.radius == 0.0 { return (exact_depth, :parallel(height)) }
+  // Any height shows a single point.
+  if ball.radius == 0.0 { return (@depth_for_point(ball, height), :parallel(height)) }
 
-  depth = max(exact_depth, ball.least_depth(near))
-  half_size = max(ball.radius / fill, ball.reach() + reach_per_depth * depth)
-  needed = 2.0 * half_size * max(1.0, viewport.height / viewport.width)
-  (depth, :parallel(max(kept_height, needed)))
+  // Points that almost coincide keep the height too, unless it's too small for them.
+  if ball.counts_as_point(near) {
+    depth = max(@depth_for_point(ball, height), ball.depth_to_clear(near))
+    return (depth, :parallel(max(height, @height_to_show(ball, depth, fill))))
+  }
+
+  depth = max(2.0 * (near + ball.radius), ball.depth_to_clear(near))
+  (depth, :parallel(@height_to_show(ball, depth, fill)))
+}
+
+// A parallel camera puts a ball's center at twice the sum of near and the radius. With a near of 0,
+// that would put a point right on the near plane, so this keeps room to slide.
+fn Camera.depth_for_point(self, ball: Ball, height: F64) -> F64 {
+  sum = @setup.near + ball.radius
+  max(2.0 * sum, sum + @room_to_slide(height, ball.center))
+}
+
+// The least height at which a parallel lens shows a ball at this depth.
+fn Camera.height_to_show(self, ball: Ball, depth: F64, fill: F64) -> F64 {
+  viewport = @setup.viewport
+  half_size = max(ball.radius / fill, ball.padded_radius() + padding_per_depth * depth)
+  2.0 * half_size * max(1.0, viewport.height / viewport.width)
 }
 
 // How far a side of this slope is from the view's center line, at a depth of 1.
