@@ -42,10 +42,8 @@ pub type Camera {
   half_width: Spread,
   half_height: Spread,
   sides: SidePlanes,
-  // This is only set in a camera that an orbit made.
-  pivot: Pivot? = none,
-  // Where the eye was before the run of pans and parallel zooms that made this camera, if any did.
-  slide_start: Vector,
+  // The run of moves that made this camera, if any did.
+  run: Run? = none,
 }
   claim 0.0 <= @setup.near < @setup.far <= max_magnitude
   claim if @setup.lens is :perspective(_) { @setup.near > 0.0 }
@@ -70,7 +68,7 @@ pub fn Camera.new(setup: Setup) -> Camera fails SetupError {
     bottom: side_plane(up, forward, half_height),
   }
 
-  Camera { setup, right, up, forward, half_width, half_height, sides, slide_start: setup.eye }
+  Camera { setup, right, up, forward, half_width, half_height, sides }
 }
 
 // A perspective camera can't see its own eye, since every screen position meets there.

@@ -50,14 +50,17 @@ pub fn Camera.pan(self, point: Vector, x: F64, y: F64) -> Camera fails MoveError
   depth = @depth_to_keep(point)
   eye = point - @offset(x, y, @half_width.at(depth), @half_height.at(depth), depth)
   spot: Spot? = if @setup.viewport.has(x, y) { vec2(x, y) } else { none }
-  camera = finish_move(Setup { ..@setup, eye }, point, spot, bearing.depth)
-  Camera { ..camera, slide_start: @slide_start }
+  finish_move(Setup { ..@setup, eye }, point, spot, bearing.depth, Run.slides(@slide_start()))
 }
 
 // A slide across the view changes no depth, so a run of them all measure from where the first one
 // started. If each measured from its own eye, their rounding would add up, and the eye would creep
 // along the direction until near or far cut what's been framed.
-fn Camera.depth_to_keep(self, point: Vector) -> F64 { @forward.dot(point - @slide_start) }
+fn Camera.depth_to_keep(self, point: Vector) -> F64 { @forward.dot(point - @slide_start()) }
+
+fn Camera.slide_start(self) -> Vector {
+  if @run is some(:slides(start)) { start } else { @setup.eye }
+}
 
 // Makes things at a point's depth look `factor` times as large, and leaves the point where it is on
 // the screen. A parallel camera changes its height and slides across the view. A perspective one
@@ -79,8 +82,7 @@ pub fn Camera.zoom(self, point: Vector, factor: F64) -> Camera fails MoveError {
     }
 
     setup = Setup { ..@setup, eye: @eye_for(point, slid), lens: :parallel(height / factor) }
-    camera = finish_move(setup, point, @spot_of(point), bearing.depth)
-    return Camera { ..camera, slide_start: @slide_start }
+    return finish_move(setup, point, @spot_of(point), bearing.depth, Run.slides(@slide_start()))
   }
 
   depth = max(bearing.depth / factor, min(bearing.depth, 2.0 * @setup.near))
@@ -183,12 +185,21 @@ fn Camera.measure_in_front(self, point: Vector) -> Bearing fails MoveError {
   bearing
 }
 
+// What a run of like moves remembers from its first one, so that their rounding doesn't add up. Any
+// other move ends the run.
+type Run =
+  // Orbits about one pivot remember the pivot and its bearing.
+  | orbits(Vector, Bearing)
+  // Pans and parallel zooms remember where the eye started.
+  | slides(Vector)
+
 // How far from its place rounding may leave a move's point, as a share of the viewport's height.
 const max_drift = 1e-4
 
 // Makes the camera that a move has worked out, which should have the point at this spot and depth.
 // There's no spot for a point that belongs outside the viewport.
-fn finish_move(setup: Setup, point: Vector, spot: Spot?, depth: F64) -> Camera fails MoveError {
+fn finish_move(setup: Setup, point: Vector, spot: Spot?, depth: F64, run: Run? = none) -> Camera
+    fails MoveError {
   claim if succeeds {
     identical(result.setup, Setup { ..setup, eye: result.setup.eye })
   }
@@ -197,14 +208,15 @@ fn finish_move(setup: Setup, point: Vector, spot: Spot?, depth: F64) -> Camera f
     result.has_in_place(point, place.x, place.y)
   }
 
-  camera = moved_camera(setup)
-  goal = spot else return camera
-  if depth < setup.near or depth > setup.far { return camera }
+  var camera = moved_camera(setup)
+  if spot is some(goal) and not (depth < setup.near or depth > setup.far) {
+    camera = camera.nudged_to_see(point)
+    screen = camera.project(point) else fail :imprecise
+    drift = (screen.x - goal.x).hypot(screen.y - goal.y)
+    if not drift <= max_drift * setup.viewport.height { fail :imprecise }
+  }
 
-  nudged = camera.nudged_to_see(point)
-  screen = nudged.project(point) else fail :imprecise
-  drift = (screen.x - goal.x).hypot(screen.y - goal.y)
-  if drift <= max_drift * setup.viewport.height { nudged } else { fail :imprecise }
+  Camera { ..camera, run }
 }
 
 // A point that belongs on one of the planes, like one that's dragged to the viewport's edge, is

@@ -23,20 +23,16 @@ pub fn Camera.orbit(self, pivot: Vector, turn: F64, tilt: F64) -> Camera fails M
 
   // The eye follows the axes that the new camera really has, so their rounding can't shift the
   // pivot.
-  bearing = if @pivot is some(last) and last.point == pivot {
-    last.bearing
-  } else {
-    @measure(pivot)
-  }
-
+  bearing = @bearing_to_keep(pivot)
   setup = Setup { ..swung.setup, eye: swung.eye_for(pivot, bearing) }
-  camera = finish_move(setup, pivot, @spot_of(pivot), @measure(pivot).depth)
-  Camera { ..camera, pivot: Pivot { point: pivot, bearing } }
+  finish_move(setup, pivot, @spot_of(pivot), @measure(pivot).depth, Run.orbits(pivot, bearing))
 }
 
 // A run of orbits about one point all use the bearing that the first one measured. If each measured
 // it again, their rounding would add up, and the pivot would creep across the screen.
-data Pivot { point: Vector, bearing: Bearing }
+fn Camera.bearing_to_keep(self, pivot: Vector) -> Bearing {
+  if @run is some(:orbits(last, bearing)) and last == pivot { bearing } else { @measure(pivot) }
+}
 
 // How close tilting can bring the direction to straight down or up, in radians.
 const least_pole_angle = 1e-6
