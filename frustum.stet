@@ -14,6 +14,7 @@ part src/viewport
 part src/lenses
 part src/cameras
 part src/volume
+part src/bearings
 
 // Points and rays.
 part src/points

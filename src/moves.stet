@@ -48,7 +48,7 @@ pub fn Camera.pan(self, point: Vector, x: F64, y: F64) -> Camera fails MoveError
 
   bearing = @measure_in_front(point)
   depth = @depth_to_keep(point)
-  eye = point - @offset(x, y, @half_width.at(depth), @half_height.at(depth), depth)
+  eye = @eye_for(point, @bearing_at(ScreenPoint { x, y, depth }))
   spot: Spot? = if @setup.viewport.has(x, y) { vec2(x, y) } else { none }
   finish_move(Setup { ..@setup, eye }, point, spot, bearing.depth, Run.slides(@slide_start()))
 }
@@ -161,19 +161,6 @@ fn Camera.spot_of(self, point: Vector) -> Spot? {
 
   Viewport { x, y, width, height } = @setup.viewport
   vec2(x + width * share(left, right), y + height * share(top, bottom))
-}
-
-// The way from the eye to a point, along the camera's axes.
-data Bearing { right: F64, up: F64, depth: F64 }
-
-fn Camera.measure(self, point: Vector) -> Bearing {
-  from_eye = point - @setup.eye
-  Bearing { right: @right.dot(from_eye), up: @up.dot(from_eye), depth: @forward.dot(from_eye) }
-}
-
-// Undoes `measure`: returns the eye from which a point has this bearing.
-fn Camera.eye_for(self, point: Vector, bearing: Bearing) -> Vector {
-  point - (@right * bearing.right + @up * bearing.up + @forward * bearing.depth)
 }
 
 fn Camera.measure_in_front(self, point: Vector) -> Bearing fails MoveError {

@@ -21,7 +21,13 @@ pub fn Camera.ray(self, x: F64, y: F64) -> Ray fails BadScreenPoint {
   origin = @unproject(ScreenPoint { x, y, depth: @setup.near })
 
   // Subtracting two points on the ray would lose precision far from the world's origin.
-  step = @offset(x, y, @half_width.per_depth, @half_height.per_depth, 1.0)
+  (rightward, upward) = @setup.viewport.from_middle(x, y)
+  step = @offset(Bearing {
+    right: rightward * @half_width.per_depth,
+    up: upward * @half_height.per_depth,
+    depth: 1.0,
+  })
+
   if not is_in_range(step) { fail BadScreenPoint {} }
 
   stretch = step.length()
@@ -36,14 +42,5 @@ pub fn Camera.unproject(self, screen: ScreenPoint) -> Vector fails BadScreenPoin
 }
 
 fn Camera.to_world(self, screen: ScreenPoint) -> Vector {
-  depth = screen.depth
-  @setup.eye + @offset(screen.x, screen.y, @half_width.at(depth), @half_height.at(depth), depth)
-}
-
-// The way from the eye to a screen position, on a cross-section of the view of the given size.
-fn Camera.offset(self, x: F64, y: F64, half_width: F64, half_height: F64, depth: F64) -> Vector {
-  viewport = @setup.viewport
-  rightward = 2.0 * (x - viewport.x) / viewport.width - 1.0
-  upward = 1.0 - 2.0 * (y - viewport.y) / viewport.height
-  @right * (rightward * half_width) + @up * (upward * half_height) + @forward * depth
+  @setup.eye + @offset(@bearing_at(screen))
 }

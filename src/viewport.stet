@@ -27,6 +27,11 @@ fn Viewport.has(self, x: F64, y: F64) -> Bool { @x <= x <= @x + @width and @y <=
 
 fn Viewport.middle(self) -> Spot { vec2(@x + @width / 2.0, @y + @height / 2.0) }
 
+// How far a position is to the right of the middle and above it. The edges are at -1 and 1.
+fn Viewport.from_middle(self, x: F64, y: F64) -> (F64, F64) {
+  (2.0 * (x - @x) / @width - 1.0, 1.0 - 2.0 * (y - @y) / @height)
+}
+
 spec fn Viewport.surrounds(self, rectangle: ScreenRectangle) -> Bool {
   @x <= rectangle.left <= @x + @width
     and @x <= rectangle.right <= @x + @width
