@@ -46,11 +46,22 @@ pub fn Camera.pan(self, point: Vector, x: F64, y: F64) -> Camera fails MoveError
 
   if not (x.abs() <= max_magnitude and y.abs() <= max_magnitude) { fail :bad_position }
 
-  bearing = @measure_in_front(point)
-  depth = @depth_to_keep(point)
-  eye = @eye_for(point, @bearing_at(ScreenPoint { x, y, depth }))
+  @check_in_front(point)
+  bearing = @bearing_at(ScreenPoint { x, y, depth: @depth_to_keep(point) })
   spot: Spot? = if @setup.viewport.has(x, y) { vec2(x, y) } else { none }
-  finish_move(Setup { ..@setup, eye }, point, spot, bearing.depth, Run.slides(@slide_start()))
+  @slide(point, bearing, @setup.lens, spot)
+}
+
+// Gives a point a new bearing and the camera a new lens, which together should put the point at
+// this spot. The bearing's depth is the point's `depth_to_keep`.
+fn Camera.slide(self, point: Vector, bearing: Bearing, lens: Lens, spot: Spot?) -> Camera
+    fails MoveError {
+  setup = Setup { ..@setup, eye: @eye_for(point, bearing), lens }
+
+  // Whether the point has to end up in view goes by the depth that this camera sees. The bearing's
+  // can differ by rounding, and could be just outside near or far for a point that's visible now.
+  seen_depth = @measure(point).depth
+  finish_move(setup, point, spot, seen_depth, Run.slides(@slide_start()))
 }
 
 // A slide across the view changes no depth, so a run of them all measure from where the first one
@@ -73,18 +84,21 @@ pub fn Camera.zoom(self, point: Vector, factor: F64) -> Camera fails MoveError {
 
   if not (0.0 < factor <= max_magnitude) { fail :bad_factor }
 
-  bearing = @measure_in_front(point)
-  if @setup.lens is :parallel(height) {
-    slid = Bearing {
-      right: bearing.right / factor,
-      up: bearing.up / factor,
-      depth: @depth_to_keep(point),
-    }
-
-    setup = Setup { ..@setup, eye: @eye_for(point, slid), lens: :parallel(height / factor) }
-    return finish_move(setup, point, @spot_of(point), bearing.depth, Run.slides(@slide_start()))
+  @check_in_front(point)
+  match @setup.lens {
+    :parallel(height) => @zoom_parallel(point, factor, height)
+    :perspective(_) => @zoom_perspective(point, factor)
   }
+}
 
+fn Camera.zoom_parallel(self, point: Vector, factor: F64, height: F64) -> Camera fails MoveError {
+  Bearing { right, up, .. } = @measure(point)
+  bearing = Bearing { right: right / factor, up: up / factor, depth: @depth_to_keep(point) }
+  @slide(point, bearing, :parallel(height / factor), @spot_of(point))
+}
+
+fn Camera.zoom_perspective(self, point: Vector, factor: F64) -> Camera fails MoveError {
+  bearing = @measure(point)
   depth = max(bearing.depth / factor, min(bearing.depth, 2.0 * @setup.near))
   if depth == bearing.depth { return self }
 
@@ -105,7 +119,8 @@ pub fn Camera.switch_lens(self, point: Vector, choice: LensChoice) -> Camera fai
   claim if succeeds { identical(result.setup.direction, @setup.direction) }
   claim if not @has_in_front(point) { fails }
 
-  bearing = @measure_in_front(point)
+  @check_in_front(point)
+  bearing = @measure(point)
   match choice {
     :parallel => @to_parallel(point, bearing)
     :perspective(angle) => @to_perspective(point, bearing, angle)
@@ -163,13 +178,12 @@ fn Camera.spot_of(self, point: Vector) -> Spot? {
   vec2(x + width * share(left, right), y + height * share(top, bottom))
 }
 
-fn Camera.measure_in_front(self, point: Vector) -> Bearing fails MoveError {
+fn Camera.check_in_front(self, point: Vector) fails MoveError {
   if not is_in_range(point) { fail :bad_point }
 
-  bearing = @measure(point)
-  if bearing.depth < 0.0 { fail :not_in_front }
-  if bearing.depth == 0.0 and @setup.lens is :perspective(_) { fail :not_in_front }
-  bearing
+  depth = @measure(point).depth
+  if depth < 0.0 { fail :not_in_front }
+  if depth == 0.0 and @setup.lens is :perspective(_) { fail :not_in_front }
 }
 
 // What a run of like moves remembers from its first one, so that their rounding doesn't add up. Any
