@@ -171,11 +171,8 @@ fn Camera.move_about(self, point: Vector, bearing: Bearing, lens: Lens) -> Camer
 
 // Unlike `project`, this ignores near and far, since a move can bring a point between them.
 fn Camera.spot_of(self, point: Vector) -> Spot? {
-  Place { left, right, top, bottom, .. } = @place(point)
-  if not (left >= 0.0 and right >= 0.0 and top >= 0.0 and bottom >= 0.0) { return none }
-
-  Viewport { x, y, width, height } = @setup.viewport
-  vec2(x + width * share(left, right), y + height * share(top, bottom))
+  place = @place(point)
+  if place.is_within_sides() { @setup.viewport.spot_at(place) } else { none }
 }
 
 fn Camera.check_in_front(self, point: Vector) fails MoveError {

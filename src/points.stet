@@ -21,16 +21,6 @@ pub fn Camera.project(self, point: Vector) -> ScreenPoint? {
 fn Camera.to_screen(self, place: Place) -> ScreenPoint {
   proved require @contains(place)
 
-  viewport = @setup.viewport
-  ScreenPoint {
-    x: viewport.x + viewport.width * share(place.left, place.right),
-    y: viewport.y + viewport.height * share(place.top, place.bottom),
-    depth: place.depth,
-  }
-}
-
-// How far across the view a point is, given its clearances from two opposite sides. Rounding can't
-// take this outside 0 to 1. Both clearances are 0 where the view is too narrow to measure.
-fn share(before: F64, after: F64) -> F64 {
-  if before == after { 0.5 } else { before / (before + after) }
+  spot = @setup.viewport.spot_at(place)
+  ScreenPoint { x: spot.x, y: spot.y, depth: place.depth }
 }

@@ -27,6 +27,17 @@ fn Viewport.has(self, x: F64, y: F64) -> Bool { @x <= x <= @x + @width and @y <=
 
 fn Viewport.middle(self) -> Spot { vec2(@x + @width / 2.0, @y + @height / 2.0) }
 
+// Where a place that's within the view's sides lands, whatever its depth.
+fn Viewport.spot_at(self, place: Place) -> Spot {
+  vec2(@x + @width * share(place.left, place.right), @y + @height * share(place.top, place.bottom))
+}
+
+// How far across the view a point is, given its clearances from two opposite sides. Rounding can't
+// take this outside 0 to 1. Both clearances are 0 where the view is too narrow to measure.
+fn share(before: F64, after: F64) -> F64 {
+  if before == after { 0.5 } else { before / (before + after) }
+}
+
 // How far a position is to the right of the middle and above it. The edges are at -1 and 1.
 fn Viewport.from_middle(self, x: F64, y: F64) -> (F64, F64) {
   (2.0 * (x - @x) / @width - 1.0, 1.0 - 2.0 * (y - @y) / @height)

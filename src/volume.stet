@@ -30,12 +30,12 @@ fn Camera.place(self, point: Vector) -> Place {
   }
 }
 
+fn Place.is_within_sides(self) -> Bool {
+  @left >= 0.0 and @right >= 0.0 and @top >= 0.0 and @bottom >= 0.0
+}
+
 fn Camera.contains(self, place: Place) -> Bool {
-  @setup.near <= place.depth <= @setup.far
-    and place.left >= 0.0
-    and place.right >= 0.0
-    and place.top >= 0.0
-    and place.bottom >= 0.0
+  @setup.near <= place.depth <= @setup.far and place.is_within_sides()
 }
 
 // Whether a point is in view. One that isn't finite is not. The planes count as in view, but
