@@ -42,6 +42,9 @@ part src/framing
 part src/orbit_framing
 part src/moves
 part src/orbits
+part src/pans
+part src/zooms
+part src/lens_switches
 part proofs/move_proofs
 
 import math { pi }

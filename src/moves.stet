@@ -1,4 +1,4 @@
-// Moving a camera about a point.
+// What all the moves of a camera share.
 //
 // Each move decides where its point belongs along the camera's axes, and works back from the point
 // to the eye. Adding a step to the old eye would lose the digits that a close-up needs.
@@ -30,27 +30,27 @@ MoveError is Shown {
   }
 }
 
-// Slides the eye across the view until a point lines up with a screen position, at the same depth.
-// The position may be outside the viewport, as a pointer can be during a drag.
-pub fn Camera.pan(self, point: Vector, x: F64, y: F64) -> Camera fails MoveError {
-  spec view = @setup.viewport
-  spec is_on_screen = view.x <= x <= view.x + view.width and view.y <= y <= view.y + view.height
-
-  claim if succeeds and @sees(point) and is_on_screen { result.has_in_place(point, x, y) }
-
-  claim if succeeds {
-    identical(result.setup, Setup { ..@setup, eye: result.setup.eye })
-  }
-
-  claim if not @has_in_front(point) { fails }
-
-  if not (x.abs() <= max_magnitude and y.abs() <= max_magnitude) { fail :bad_position }
-
-  @check_in_front(point)
-  bearing = @bearing_at(ScreenPoint { x, y, depth: @depth_to_keep(point) })
-  spot: Spot? = if @setup.viewport.has(x, y) { vec2(x, y) } else { none }
-  @slide(point, bearing, @setup.lens, spot)
+// Unlike `project`, this ignores near and far, since a move can bring a point between them.
+fn Camera.spot_of(self, point: Vector) -> Spot? {
+  place = @place(point)
+  if place.is_within_sides() { @setup.viewport.spot_at(place) } else { none }
 }
+
+fn Camera.check_in_front(self, point: Vector) fails MoveError {
+  if not is_in_range(point) { fail :bad_point }
+
+  depth = @measure(point).depth
+  if depth < 0.0 { fail :not_in_front }
+  if depth == 0.0 and @setup.lens is :perspective(_) { fail :not_in_front }
+}
+
+// What a run of like moves remembers from its first one, so that their rounding doesn't add up. Any
+// other move ends the run.
+type Run =
+  // Orbits about one pivot remember the pivot and its bearing.
+  | orbits(Vector, Bearing)
+  // Pans and parallel zooms remember where the eye started.
+  | slides(Vector)
 
 // Gives a point a new bearing and the camera a new lens, which together should put the point at
 // this spot. The bearing's depth is the point's `depth_to_keep`.
@@ -73,88 +73,6 @@ fn Camera.slide_start(self) -> Vector {
   if @run is some(:slides(start)) { start } else { @setup.eye }
 }
 
-// Makes things at a point's depth look `factor` times as large, and leaves the point where it is on
-// the screen. A parallel camera changes its height and slides across the view. A perspective one
-// moves along the line to the point, and stops coming closer when the point's depth is twice near.
-pub fn Camera.zoom(self, point: Vector, factor: F64) -> Camera fails MoveError {
-  claim if succeeds { result.keeps_in_place(self, point) }
-  claim if succeeds { result.keeps_settings_of(self) }
-  claim if succeeds { identical(result.setup.direction, @setup.direction) }
-  claim if not @has_in_front(point) { fails }
-
-  if not (0.0 < factor <= max_magnitude) { fail :bad_factor }
-
-  @check_in_front(point)
-  match @setup.lens {
-    :parallel(height) => @zoom_parallel(point, factor, height)
-    :perspective(_) => @zoom_perspective(point, factor)
-  }
-}
-
-fn Camera.zoom_parallel(self, point: Vector, factor: F64, height: F64) -> Camera fails MoveError {
-  Bearing { right, up, .. } = @measure(point)
-  bearing = Bearing { right: right / factor, up: up / factor, depth: @depth_to_keep(point) }
-  @slide(point, bearing, :parallel(height / factor), @spot_of(point))
-}
-
-fn Camera.zoom_perspective(self, point: Vector, factor: F64) -> Camera fails MoveError {
-  bearing = @measure(point)
-  depth = max(bearing.depth / factor, min(bearing.depth, 2.0 * @setup.near))
-  if depth == bearing.depth { return self }
-
-  growth = bearing.depth / depth
-  along_line = Bearing { right: bearing.right / growth, up: bearing.up / growth, depth }
-  @move_about(point, along_line, @setup.lens)
-}
-
-// A parallel lens needs no height here, since the switch works it out. A field of view is vertical,
-// and in radians.
-pub type LensChoice = parallel | perspective(F64)
-
-// Changes the lens, and keeps everything at a point's depth where it is on the screen. Going to
-// parallel, the eye stays. Going to a field of view, it moves along the direction.
-pub fn Camera.switch_lens(self, point: Vector, choice: LensChoice) -> Camera fails MoveError {
-  claim if succeeds { result.keeps_in_place(self, point) }
-  claim if succeeds { result.keeps_settings_of(self) }
-  claim if succeeds { identical(result.setup.direction, @setup.direction) }
-  claim if not @has_in_front(point) { fails }
-
-  @check_in_front(point)
-  bearing = @measure(point)
-  match choice {
-    :parallel => @to_parallel(point, bearing)
-    :perspective(angle) => @to_perspective(point, bearing, angle)
-  }
-}
-
-fn Camera.to_parallel(self, point: Vector, bearing: Bearing) -> Camera fails MoveError {
-  if @setup.lens is :parallel(_) { return self }
-
-  // The eye has to stay, so it's the height that makes room for a point on the viewport's edge.
-  var half_height = @half_height.at(bearing.depth)
-  if @sees(point) {
-    viewport = @setup.viewport
-    reach = max(bearing.up.abs(), bearing.right.abs() * viewport.height / viewport.width)
-    half_height = max(half_height, reach * (1.0 + 4.0 * F64.epsilon()))
-  }
-
-  setup = Setup { ..@setup, lens: :parallel(2.0 * half_height) }
-  finish_move(setup, point, @spot_of(point), bearing.depth)
-}
-
-fn Camera.to_perspective(self, point: Vector, bearing: Bearing, angle: F64) -> Camera
-    fails MoveError {
-  lens = Lens.perspective(angle)
-  spread = lens.half_height() else fail :bad_camera(:bad_lens)
-
-  // If the lens fits already, dividing could add a rounding error to the depth, and push far back.
-  half_height = @half_height.at(bearing.depth)
-  fits = spread.at(bearing.depth) == half_height
-  depth = if fits { bearing.depth } else { half_height / spread.per_depth }
-  if depth <= @setup.near { fail :too_close }
-  @move_about(point, Bearing { ..bearing, depth }, lens)
-}
-
 // Gives a point a new bearing and the camera a new lens, which together should leave the point
 // where it is on the screen. If the point gets deeper, far makes room for what's behind it.
 fn Camera.move_about(self, point: Vector, bearing: Bearing, lens: Lens) -> Camera fails MoveError {
@@ -168,28 +86,6 @@ fn Camera.move_about(self, point: Vector, bearing: Bearing, lens: Lens) -> Camer
   setup = Setup { ..@setup, eye: @eye_for(point, bearing), lens, far }
   finish_move(setup, point, @spot_of(point), depth)
 }
-
-// Unlike `project`, this ignores near and far, since a move can bring a point between them.
-fn Camera.spot_of(self, point: Vector) -> Spot? {
-  place = @place(point)
-  if place.is_within_sides() { @setup.viewport.spot_at(place) } else { none }
-}
-
-fn Camera.check_in_front(self, point: Vector) fails MoveError {
-  if not is_in_range(point) { fail :bad_point }
-
-  depth = @measure(point).depth
-  if depth < 0.0 { fail :not_in_front }
-  if depth == 0.0 and @setup.lens is :perspective(_) { fail :not_in_front }
-}
-
-// What a run of like moves remembers from its first one, so that their rounding doesn't add up. Any
-// other move ends the run.
-type Run =
-  // Orbits about one pivot remember the pivot and its bearing.
-  | orbits(Vector, Bearing)
-  // Pans and parallel zooms remember where the eye started.
-  | slides(Vector)
 
 // How far from its place rounding may leave a move's point, as a share of the viewport's height.
 const max_drift = 1e-4
