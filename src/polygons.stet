@@ -85,15 +85,17 @@ pub fn Camera.clip<T: Owned + Copy>(
 
   corners = polygon.map(vertex => @corner(vertex))
   spec untrimmed = corners
-  trimmed = @trim_to_view(corners, blend)
-  clipped = trimmed.map(corner => @finish(corner))
-  proof trimmed_edges_are_shown(self, polygon, untrimmed, trimmed, clipped)
-  proof trimmed_segments_are_shown(self, polygon, untrimmed, trimmed, clipped, blend)
   proof corners_enter_view(self, polygon, untrimmed)
+
+  trimmed = @trim_to_view(corners, blend)
   proof entering_edge_is_kept(self, untrimmed, trimmed)
 
-  is_all_seams = not clipped.is_empty() and trimmed.all(corner => corner.seam is not none)
-  if is_all_seams and leaves_out(polygon, middle_of(clipped)) { [] } else { clipped }
+  clipped = trimmed.map(corner => @finish(corner))
+  if only_goes_around(polygon, trimmed, clipped) { return [] }
+
+  proof trimmed_edges_are_shown(self, polygon, untrimmed, trimmed, clipped)
+  proof trimmed_segments_are_shown(self, polygon, untrimmed, trimmed, clipped, blend)
+  clipped
 }
 
 // The index of the next vertex around a polygon.

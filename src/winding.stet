@@ -6,6 +6,20 @@
 // it, so one point there settles which.
 part of frustum
 
+// Whether an outline is nothing but such leftovers. `trimmed` and `clipped` are the outline's
+// corners and its finished vertices.
+fn only_goes_around<T: Owned>(
+  polygon: [Vertex<T>],
+  trimmed: [Corner<T>],
+  clipped: [ScreenVertex<T>],
+) -> Bool {
+  if clipped.is_empty() or trimmed.any(corner => corner.seam is none) { return false }
+
+  // A polygon that isn't flat has no inside to test, so it keeps its outline.
+  normal = flat_normal(polygon) else return false
+  turns_around(polygon, normal, middle_of(clipped)) == 0
+}
+
 // The average of the vertices. It's in view, and in a flat polygon's plane.
 fn middle_of<T: Owned>(outline: [ScreenVertex<T>]) -> Vector {
   require outline.size > 0
@@ -16,9 +30,8 @@ fn middle_of<T: Owned>(outline: [ScreenVertex<T>]) -> Vector {
   first + sum / F64(outline.size)
 }
 
-// Whether a polygon is flat, and doesn't wind around this point of its plane.
-fn leaves_out<T: Owned>(polygon: [Vertex<T>], point: Vector) -> Bool {
-  normal = flat_normal(polygon) else return false
+// How many times a flat polygon winds around a point of its plane. One way counts as negative.
+fn turns_around<T: Owned>(polygon: [Vertex<T>], normal: Vector, point: Vector) -> Int {
   axis = normal.dominant_axis()
   var turns = 0
   for i, vertex in polygon {
@@ -28,7 +41,7 @@ fn leaves_out<T: Owned>(polygon: [Vertex<T>], point: Vector) -> Bool {
     if to.y <= 0.0 < from.y and passes_on_left(to, from) { turns -= 1 }
   }
 
-  turns == 0
+  turns
 }
 
 fn seen_along(axis: Axis, v: Vector) -> Vec2<F64> {
