@@ -70,6 +70,21 @@ spec fn Camera.kept_around<T: Owned>(
     + (if after < done { 1 } else { 0 })
 }
 
+// Whether `count` corners are as many as the first `done` edges owe to any that's past the plane.
+spec fn Camera.has_kept_enough<T: Owned>(
+  self,
+  side: Side,
+  corners: [Corner<T>],
+  done: Int,
+  count: Int,
+) -> Bool {
+  if has_no_nan(corners) and corners.size >= 3 {
+    every j in 0..corners.size {
+      if @clearance(side, corners[j].place) > 0.0 { count >= @kept_around(side, corners, j, done) }
+    }
+  }
+}
+
 // One edge leaves at least as many corners as `kept_around` counts for it.
 proof fn edge_adds_its_share<T: Owned>(
   camera: Camera,

@@ -132,6 +132,30 @@ spec fn Camera.keeps_edges<T: Owned>(
   }
 }
 
+// Whether `kept` has what one plane leaves of the first `done` edges. If the last of those ends
+// inside, only its start is there yet, since the next edge adds that end.
+spec fn Camera.has_trimmed_edges<T: Owned>(
+  self,
+  side: Side,
+  corners: [Corner<T>],
+  done: Int,
+  kept: [Corner<T>],
+) -> Bool {
+  require done <= corners.size
+
+  every j in 0..done {
+    if corners[j].seam is none and @trimmed_edge(side, edge_at(corners, j)) is some(rest) {
+      if j == done - 1 and @clearance(side, edge_at(corners, j).to) >= 0.0 {
+        kept.size > 0
+          and kept[kept.size - 1].seam is none
+          and identical(kept[kept.size - 1].place, rest.from)
+      } else {
+        has_inner_edge(kept, rest)
+      }
+    }
+  }
+}
+
 proof fn whole_edges_are_shown<T: Owned>(
   camera: Camera,
   polygon: [Vertex<T>],

@@ -226,6 +226,44 @@ spec fn Camera.keeps_segments<T: Owned + Copy>(
   }
 }
 
+// This is `has_trimmed_edges` for segments.
+spec fn Camera.has_trimmed_segments<T: Owned + Copy>(
+  self,
+  side: Side,
+  corners: [Corner<T>],
+  done: Int,
+  kept: [Corner<T>],
+  blend: fn(T, T, F64) -> T,
+) -> Bool {
+  require done <= corners.size
+
+  every j in 0..done {
+    if corners[j].seam is none
+        and @trimmed_segment(side, segment_at(corners, j), blend) is some(rest) {
+      if j == done - 1 and @clearance(side, segment_at(corners, j).to.place) >= 0.0 {
+        kept.size > 0 and identical(kept[kept.size - 1], rest.from)
+      } else {
+        has_inner_segment(kept, rest)
+      }
+    }
+  }
+}
+
+// Whether a first corner that's inside the plane is first in `kept`, once its edge is done.
+spec fn Camera.starts_at_first_corner<T: Owned + Copy>(
+  self,
+  side: Side,
+  corners: [Corner<T>],
+  done: Int,
+  kept: [Corner<T>],
+) -> Bool {
+  require done <= corners.size
+
+  if done > 0 and @clearance(side, corners[0].place) >= 0.0 {
+    kept.size > 0 and identical(kept[0].bare(), corners[0].bare())
+  }
+}
+
 proof fn whole_segments_are_shown<T: Owned + Copy>(
   camera: Camera,
   polygon: [Vertex<T>],

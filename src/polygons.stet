@@ -208,40 +208,15 @@ fn Camera.trim<T: Owned + Copy>(
   var kept = List<Corner<T>>()
   kept.reserve(corners.size + 1)
   for i, corner in corners {
-    invariant if i > 0 and @clearance(side, corners[0].place) >= 0.0 {
-      kept.size > 0 and identical(kept[0].bare(), corners[0].bare())
-    }
+    // The edges before this one have each left their part, with all that its ends carry.
+    invariant @has_trimmed_edges(side, corners, i, kept)
+    invariant @has_trimmed_segments(side, corners, i, kept, blend)
 
-    invariant every j in 0..i {
-      if corners[j].seam is none and @trimmed_edge(side, edge_at(corners, j)) is some(rest) {
-        if j == i - 1 and @clearance(side, edge_at(corners, j).to) >= 0.0 {
-          kept.size > 0
-            and kept[kept.size - 1].seam is none
-            and identical(kept[kept.size - 1].place, rest.from)
-        } else {
-          has_inner_edge(kept, rest)
-        }
-      }
-    }
+    // The last edge will end at the first corner, if that's inside.
+    invariant @starts_at_first_corner(side, corners, i, kept)
 
-    invariant every j in 0..i {
-      if corners[j].seam is none
-          and @trimmed_segment(side, segment_at(corners, j), blend) is some(rest) {
-        if j == i - 1 and @clearance(side, segment_at(corners, j).to.place) >= 0.0 {
-          kept.size > 0 and identical(kept[kept.size - 1], rest.from)
-        } else {
-          has_inner_segment(kept, rest)
-        }
-      }
-    }
-
-    invariant if has_no_nan(corners) and corners.size >= 3 {
-      every j in 0..corners.size {
-        if @clearance(side, corners[j].place) > 0.0 {
-          kept.size >= @kept_around(side, corners, j, i)
-        }
-      }
-    }
+    // Those edges have left their share of the three corners that are due to one past the plane.
+    invariant @has_kept_enough(side, corners, i, kept.size)
 
     next = corners[following(i, corners.size)]
     spec size_before = kept.size
