@@ -29,6 +29,7 @@ part proofs/rectangle_proofs
 
 // Clipping polygons.
 part src/polygons
+part src/trimming
 part src/cuts
 part src/spurs
 part src/winding
