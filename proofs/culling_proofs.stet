@@ -11,7 +11,7 @@ spec fn is_corner(point: Vector, a: Vector, b: Vector) -> Bool {
 // Whether all of a box's corners are outside the same plane, by more than 1e-14 of the numbers that
 // go into measuring them.
 spec fn Camera.misses_a_plane(self, a: Vector, b: Vector) -> Bool {
-  margin = 1e-14 * @reach(a, b).abs()
+  margin = 1e-14 * @reach_of_box(a, b).abs()
   is_too_near = every point: Vector {
     if is_corner(point, a, b) { @setup.near - @place(point).depth > margin }
   }
@@ -29,7 +29,7 @@ spec fn Camera.misses_a_plane(self, a: Vector, b: Vector) -> Bool {
 }
 
 spec fn Camera.misses_side(self, plane: Plane, a: Vector, b: Vector) -> Bool {
-  size = plane.inward.max_abs_component() * @reach(a, b) + plane.clearance_of_eye
+  size = plane.inward.max_abs_component() * @reach_of_box(a, b) + plane.clearance_of_eye
   every point: Vector {
     if is_corner(point, a, b) {
       0.0 - plane.clearance(point - @setup.eye) > 1e-14 * size.abs()
@@ -38,7 +38,7 @@ spec fn Camera.misses_side(self, plane: Plane, a: Vector, b: Vector) -> Bool {
 }
 
 // The largest coordinate of a box, relative to the eye.
-spec fn Camera.reach(self, a: Vector, b: Vector) -> F64 {
+spec fn Camera.reach_of_box(self, a: Vector, b: Vector) -> F64 {
   max((a - @setup.eye).max_abs_component(), (b - @setup.eye).max_abs_component())
 }
 
@@ -86,11 +86,11 @@ proof fn miss_is_beyond_rounding(x: F64, limit: F64, size: F64) {
 proof fn missed_side_excludes(camera: Camera, plane: Plane, a: Vector, b: Vector) {
   spec eye = camera.setup.eye
   claim if camera.misses_side(plane, a, b) {
-    plane.excludes(plane.clearance_range(a - eye, b - eye), camera.reach(a, b))
+    plane.excludes(plane.clearance_range(a - eye, b - eye), camera.reach_of_box(a, b))
   }
 
   point = camera.extreme_corner(:high, plane.inward, a, b)
-  size = plane.inward.max_abs_component() * camera.reach(a, b) + plane.clearance_of_eye
+  size = plane.inward.max_abs_component() * camera.reach_of_box(a, b) + plane.clearance_of_eye
   miss_is_beyond_rounding(plane.clearance(point - eye), 0.0, size)
 }
 
@@ -98,12 +98,16 @@ proof fn missing_box_is_excluded(camera: Camera, a: Vector, b: Vector) {
   require camera.misses_a_plane(a, b)
 
   spec eye = camera.setup.eye
-  claim camera.excludes(camera.extent(a - eye, b - eye), camera.reach(a, b))
+  claim camera.excludes(camera.extent(a - eye, b - eye), camera.reach_of_box(a, b))
 
   nearest = camera.extreme_corner(:low, camera.forward, a, b)
   farthest = camera.extreme_corner(:high, camera.forward, a, b)
-  miss_is_beyond_rounding(camera.place(farthest).depth, camera.setup.near, camera.reach(a, b))
-  miss_is_beyond_rounding(camera.setup.far, camera.place(nearest).depth, camera.reach(a, b))
+  miss_is_beyond_rounding(
+    camera.place(farthest).depth,
+    camera.setup.near,
+    camera.reach_of_box(a, b),
+  )
+  miss_is_beyond_rounding(camera.setup.far, camera.place(nearest).depth, camera.reach_of_box(a, b))
   missed_side_excludes(camera, camera.sides.left, a, b)
   missed_side_excludes(camera, camera.sides.right, a, b)
   missed_side_excludes(camera, camera.sides.top, a, b)
@@ -163,7 +167,8 @@ proof fn finite_sum_has_finite_terms(xs: Range, ys: Range) {
 proof fn endless_box_has_no_bounds(camera: Camera, a: Vector, b: Vector) {
   spec eye = camera.setup.eye
   claim if not (a.is_finite() and b.is_finite()) {
-    not camera.reach(a, b).is_finite() and not camera.encloses(camera.extent(a - eye, b - eye))
+    not camera.reach_of_box(a, b).is_finite()
+      and not camera.encloses(camera.extent(a - eye, b - eye))
   }
 
   axis = camera.forward

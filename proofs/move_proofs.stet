@@ -10,17 +10,18 @@ spec fn Camera.keeps_settings_of(self, before: Camera) -> Bool {
 }
 
 // The point is in view, and within a ten-thousandth of the viewport's height from x and y.
-spec fn Camera.has_in_place(self, point: Vector, x: F64, y: F64) -> Bool {
+spec fn Camera.has_at_spot(self, point: Vector, x: F64, y: F64) -> Bool {
   @project(point) is some(screen)
     and (screen.x - x).hypot(screen.y - y) <= 1e-4 * @setup.viewport.height
 }
 
 // If the point was visible before, it's still where it was on the screen.
-spec fn Camera.keeps_in_place(self, before: Camera, point: Vector) -> Bool {
+spec fn Camera.keeps_spot_of(self, before: Camera, point: Vector) -> Bool {
   screen = before.project(point) else return true
-  identical(self, before) or @has_in_place(point, screen.x, screen.y)
+  identical(self, before) or @has_at_spot(point, screen.x, screen.y)
 }
 
+// Whether a move can be about this point, however close to the eye it is.
 spec fn Camera.has_in_front(self, point: Vector) -> Bool {
   depth = @forward.dot(point - @setup.eye)
   not (depth < 0.0 or (depth == 0.0 and @setup.lens is :perspective(_)))

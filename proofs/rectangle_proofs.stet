@@ -8,7 +8,7 @@ spec fn Camera.has_box_behind(self, a: Vector, b: Vector) -> Bool {
 }
 
 // Within a thousandth of near, a corner counts as level with a perspective eye.
-spec fn Camera.has_box_in_front(self, a: Vector, b: Vector) -> Bool {
+spec fn Camera.has_box_past_cutoff(self, a: Vector, b: Vector) -> Bool {
   level = if @setup.lens is :perspective(_) { @setup.near / 1000.0 } else { 0.0 }
   every point: Vector {
     if is_corner(point, a, b) { @forward.dot(point - @setup.eye) > level }
@@ -18,8 +18,8 @@ spec fn Camera.has_box_in_front(self, a: Vector, b: Vector) -> Bool {
 proof fn depths_are_at_corners(camera: Camera, a: Vector, b: Vector) {
   spec depths = dot_range(camera.forward, a - camera.setup.eye, b - camera.setup.eye)
   claim if camera.has_box_behind(a, b) { depths.high < 0.0 }
-  claim if camera.has_box_in_front(a, b) {
-    camera.is_in_front(depths.low) and camera.is_in_front(depths.high)
+  claim if camera.has_box_past_cutoff(a, b) {
+    camera.is_past_cutoff(depths.low) and camera.is_past_cutoff(depths.high)
   }
 
   nearest = camera.extreme_corner(:low, camera.forward, a, b)

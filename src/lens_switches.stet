@@ -8,7 +8,7 @@ pub type LensChoice = parallel | perspective(F64)
 // Changes the lens, and keeps everything at a point's depth where it is on the screen. Going to
 // parallel, the eye stays. Going to a field of view, it moves along the direction.
 pub fn Camera.switch_lens(self, point: Vector, choice: LensChoice) -> Camera fails MoveError {
-  claim if succeeds { result.keeps_in_place(self, point) }
+  claim if succeeds { result.keeps_spot_of(self, point) }
   claim if succeeds { result.keeps_settings_of(self) }
   claim if succeeds { identical(result.setup.direction, @setup.direction) }
   claim if not @has_in_front(point) { fails }
@@ -28,8 +28,8 @@ fn Camera.to_parallel(self, point: Vector, bearing: Bearing) -> Camera fails Mov
   var half_height = @half_height.at(bearing.depth)
   if @sees(point) {
     viewport = @setup.viewport
-    reach = max(bearing.up.abs(), bearing.right.abs() * viewport.height / viewport.width)
-    half_height = max(half_height, reach * (1.0 + 4.0 * F64.epsilon()))
+    needed = max(bearing.up.abs(), bearing.right.abs() * viewport.height / viewport.width)
+    half_height = max(half_height, needed * (1.0 + 4.0 * F64.epsilon()))
   }
 
   setup = Setup { ..@setup, lens: :parallel(2.0 * half_height) }

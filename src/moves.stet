@@ -45,7 +45,7 @@ fn Camera.check_in_front(self, point: Vector) fails MoveError {
 }
 
 // What a run of like moves remembers from its first one, so that their rounding doesn't add up. Any
-// other move ends the run.
+// other move that changes the camera ends the run.
 type Run =
   // Orbits about one pivot remember the pivot and its bearing.
   | orbits(Vector, Bearing)
@@ -76,7 +76,7 @@ fn Camera.slide_start(self) -> Vector {
 // Gives a point a new bearing and the camera a new lens, which together should leave the point
 // where it is on the screen. If the point gets deeper, far makes room for what's behind it.
 fn Camera.move_about(self, point: Vector, bearing: Bearing, lens: Lens) -> Camera fails MoveError {
-  claim if succeeds and not (bearing.depth < @setup.near) { result.keeps_in_place(self, point) }
+  claim if succeeds and not (bearing.depth < @setup.near) { result.keeps_spot_of(self, point) }
 
   depth = bearing.depth
   far = if depth > @measure(point).depth { max(@setup.far, 2.0 * depth) } else { @setup.far }
@@ -99,7 +99,7 @@ fn finish_move(setup: Setup, point: Vector, spot: Spot?, depth: F64, run: Run? =
   }
 
   claim if succeeds and spot is some(place) and not (depth < setup.near or depth > setup.far) {
-    result.has_in_place(point, place.x, place.y)
+    result.has_at_spot(point, place.x, place.y)
   }
 
   var camera = moved_camera(setup)

@@ -6,7 +6,7 @@ part of frustum
 // the camera's right, and a positive one looks further down. It stops just short of straight down
 // or up, so the picture never flips.
 pub fn Camera.orbit(self, pivot: Vector, turn: F64, tilt: F64) -> Camera fails MoveError {
-  claim if succeeds { result.keeps_in_place(self, pivot) }
+  claim if succeeds { result.keeps_spot_of(self, pivot) }
   claim if succeeds {
     identical(result.setup, Setup {
       ..@setup,

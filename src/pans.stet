@@ -7,7 +7,7 @@ pub fn Camera.pan(self, point: Vector, x: F64, y: F64) -> Camera fails MoveError
   spec view = @setup.viewport
   spec is_on_screen = view.x <= x <= view.x + view.width and view.y <= y <= view.y + view.height
 
-  claim if succeeds and @sees(point) and is_on_screen { result.has_in_place(point, x, y) }
+  claim if succeeds and @sees(point) and is_on_screen { result.has_at_spot(point, x, y) }
 
   claim if succeeds {
     identical(result.setup, Setup { ..@setup, eye: result.setup.eye })

@@ -115,7 +115,7 @@ fn Camera.is_outside_one_plane<T: Owned>(self, polygon: [Vertex<T>]) -> Bool {
 fn Camera.finish<T: Owned + Copy>(self, take corner: Corner<T>) -> ScreenVertex<T> {
   proved require @contains(corner.place)
 
-  claim if @is_in_place(corner) { not @forward.dot(result.position - @setup.eye) < 0.0 }
+  claim if @place_matches_position(corner) { not @forward.dot(result.position - @setup.eye) < 0.0 }
 
   screen = @to_screen(corner.place)
   position = corner.position else @cut_position(screen)

@@ -32,8 +32,8 @@ pub fn Camera.screen_rectangle(self, corner: Vector, opposite: Vector) -> Screen
   // A box that's wholly behind the camera has no rectangle.
   claim if succeeds and @has_box_behind(corner, opposite) { result is none }
 
-  // A box that's wholly in front has one if any of its points is visible.
-  claim if succeeds and @has_box_in_front(corner, opposite) {
+  // A box that's wholly past the cutoff has one if any of its points is visible.
+  claim if succeeds and @has_box_past_cutoff(corner, opposite) {
     every point: Vector {
       if is_in_box(point, corner, opposite) and @sees(point) { result is not none }
     }
@@ -45,11 +45,11 @@ pub fn Camera.screen_rectangle(self, corner: Vector, opposite: Vector) -> Screen
   (a, b) = (corner - @setup.eye, opposite - @setup.eye)
   depths = dot_range(@forward, a, b)
   proof depths_are_at_corners(self, corner, opposite)
-  if not @is_in_front(depths.high) { return none }
+  if not @is_past_cutoff(depths.high) { return none }
 
-  gaps = if @is_in_front(depths.low) { @gaps_around(a, b) } else { @gaps_in_front(a, b) }
+  gaps = if @is_past_cutoff(depths.low) { @gaps_around(a, b) } else { @gaps_past_cutoff(a, b) }
   prove every point: Vector {
-    if @is_in_front(depths.low) and is_in_box(point, corner, opposite) and @sees(point) {
+    if @is_past_cutoff(depths.low) and is_in_box(point, corner, opposite) and @sees(point) {
       gaps.leave_room()
     }
   } by {
@@ -60,13 +60,13 @@ pub fn Camera.screen_rectangle(self, corner: Vector, opposite: Vector) -> Screen
 }
 
 // Whether a corner at this depth counts toward a rectangle.
-fn Camera.is_in_front(self, depth: F64) -> Bool {
-  depth >= @least_depth() and (depth > 0.0 or @setup.lens is :parallel(_))
+fn Camera.is_past_cutoff(self, depth: F64) -> Bool {
+  depth >= @cutoff_depth() and (depth > 0.0 or @setup.lens is :parallel(_))
 }
 
-// Level with a perspective eye, a corner has no position, and close to level, its rounding covers
-// much of the screen. Stopping anywhere short of near hides nothing.
-fn Camera.least_depth(self) -> F64 {
+// Where a box is cut. Level with a perspective eye, a corner has no position, and close to level,
+// its rounding covers much of the screen. Stopping anywhere short of near hides nothing.
+fn Camera.cutoff_depth(self) -> F64 {
   if @setup.lens is :perspective(_) { @setup.near / 1000.0 } else { 0.0 }
 }
 
@@ -84,10 +84,10 @@ fn Camera.gaps_around(self, a: Vector, b: Vector) -> Gaps {
   gaps
 }
 
-// Cuts off what isn't in front of the camera. That leaves the corners in front, and a new one on
+// Cuts off what's short of the cutoff. That leaves the corners that are past it, and a new one on
 // each edge that runs from one of those to one that isn't.
-fn Camera.gaps_in_front(self, a: Vector, b: Vector) -> Gaps {
-  depth = @least_depth()
+fn Camera.gaps_past_cutoff(self, a: Vector, b: Vector) -> Gaps {
+  depth = @cutoff_depth()
   var gaps = Gaps {}
   for index in 0..8 {
     corner = corner_at(index, a, b)

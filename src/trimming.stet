@@ -12,12 +12,12 @@ data Corner<T: Owned> {
 }
 
 // Whether a corner that has a position has that position's place.
-spec fn Camera.is_in_place<T: Owned>(self, corner: Corner<T>) -> Bool {
+spec fn Camera.place_matches_position<T: Owned>(self, corner: Corner<T>) -> Bool {
   if corner.position is some(position) { identical(corner.place, @place(position)) }
 }
 
-spec fn Camera.are_in_place<T: Owned>(self, corners: [Corner<T>]) -> Bool {
-  every corner in corners { @is_in_place(corner) }
+spec fn Camera.places_match_positions<T: Owned>(self, corners: [Corner<T>]) -> Bool {
+  every corner in corners { @place_matches_position(corner) }
 }
 
 fn Camera.corner<T: Owned + Copy>(self, vertex: Vertex<T>) -> Corner<T> {
@@ -37,7 +37,7 @@ fn Camera.trim_to_view<T: Owned + Copy>(
 
   claim result.size == 0 or result.size >= 3
   claim every corner in result { @contains(corner.place) }
-  claim if @are_in_place(old corners) { @are_in_place(result) }
+  claim if @places_match_positions(old corners) { @places_match_positions(result) }
   claim result.size == 0 or @keeps_edges(6, old corners, result)
   claim result.size == 0 or @keeps_segments(6, old corners, result, blend)
   claim if has_no_nan(old corners) and @enters_view(old corners) { result.size >= 3 }
@@ -86,7 +86,7 @@ fn Camera.trim<T: Owned + Copy>(
   claim @trims_edges(side, corners, result)
   claim @trims_segments(side, corners, result, blend)
   claim if has_no_nan(corners) { has_no_nan(result) }
-  claim if @are_in_place(corners) { @are_in_place(result) }
+  claim if @places_match_positions(corners) { @places_match_positions(result) }
 
   // A corner that's past the plane is kept, along with a neighbor or a cut on each side of it.
   claim if has_no_nan(corners) and corners.size >= 3 {

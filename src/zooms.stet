@@ -5,7 +5,7 @@ part of frustum
 // the screen. A parallel camera changes its height and slides across the view. A perspective one
 // moves along the line to the point, and stops coming closer when the point's depth is twice near.
 pub fn Camera.zoom(self, point: Vector, factor: F64) -> Camera fails MoveError {
-  claim if succeeds { result.keeps_in_place(self, point) }
+  claim if succeeds { result.keeps_spot_of(self, point) }
   claim if succeeds { result.keeps_settings_of(self) }
   claim if succeeds { identical(result.setup.direction, @setup.direction) }
   claim if not @has_in_front(point) { fails }
