@@ -26,6 +26,8 @@ fn Camera.zoom_parallel(self, point: Vector, factor: F64, height: F64) -> Camera
 }
 
 fn Camera.zoom_perspective(self, point: Vector, factor: F64) -> Camera fails MoveError {
+  claim if succeeds { result.keeps_spot_of(self, point) }
+
   bearing = @measure(point)
   depth = max(bearing.depth / factor, min(bearing.depth, 2.0 * @setup.near))
   if depth == bearing.depth { return self }
