@@ -53,8 +53,9 @@ type Run =
   | slides(Vector)
 
 // Gives a point a new bearing and the camera a new lens, which together should put the point at
-// this spot. The bearing's depth is the point's `depth_to_keep`.
-fn Camera.slide(self, point: Vector, bearing: Bearing, lens: Lens, spot: Spot?) -> Camera
+// this spot. The bearing's depth is the point's `depth_to_keep`. Without `inline`, a pan takes a
+// tenth longer.
+inline fn Camera.slide(self, point: Vector, bearing: Bearing, lens: Lens, spot: Spot?) -> Camera
     fails MoveError {
   setup = Setup { ..@setup, eye: @eye_for(point, bearing), lens }
 
