@@ -33,8 +33,10 @@ fn without_spurs<T: Owned + Copy>(corners: [Corner<T>]) -> List<Corner<T>> {
   kept = without_inner_spurs(corners)
   var start = 0, end = kept.size
   while end - start >= 3 {
-    // At least two corners are left, and so are both ends of each of the polygon's own edges.
+    // At least two corners are left,
     invariant 0 <= start and start + 2 <= end <= kept.size
+
+    // and so are both ends of each of the polygon's own edges.
     invariant every i, corner in kept {
       if corner.seam is none { start <= i < end and start <= following(i, kept.size) < end }
     }
