@@ -102,10 +102,10 @@ fn Camera.trim<T: Owned + Copy>(
     invariant @has_trimmed_edges(side, corners, i, kept)
     invariant @has_trimmed_segments(side, corners, i, kept, blend)
 
-    // The last edge will end at the first corner, if that's inside.
+    // The edge that closes the outline will end at the first corner, if that's inside.
     invariant @starts_at_first_corner(side, corners, i, kept)
 
-    // Those edges have left their share of the three corners that are due to one past the plane.
+    // A corner that's past the plane is due three, and the edges so far have left their share.
     invariant @has_kept_enough(side, corners, i, kept.size)
 
     next = corners[following(i, corners.size)]
